@@ -1,0 +1,25 @@
+# Notes
+
+## Open questions
+SPEC.md leaves these open. Each has the answer that the program gives today.
+
+1. **Do substitutions chain?** No. A variant replaces parts of the name that don't overlap, each at
+   most once, and what a substitution wrote is never replaced again. With `ä = ae` and `æ = ae`,
+   `æ` isn't in the bundle of `ä`, though the two names clash over `ae`. An officer who wants all
+   three in one bundle writes `ä = ae = æ`. Chaining has no automaton in general, and one rule such
+   as `s = ss` would never stop applying.
+2. **What does a length limit count?** The characters (Unicode code points) of the spelling as
+   people read it. The DNS's own limit of 63 bytes applies to the encoded `xn--` form, which the
+   program doesn't work out, so a long accented variant may be counted that the DNS couldn't hold.
+3. **What is a valid spelling?** One that's within the length limits, and neither starts nor ends
+   with a hyphen. The other rules for international names, such as those on mixing directions of
+   writing, aren't applied.
+
+## Rules that must always hold
+1. A bundle has every valid spelling that the table gives for a name, and no other.
+2. A spelling counts once, however many ways the substitutions reach it.
+3. A spelling outside the length limits is never counted, and never blocks anyone.
+4. An application is blocked for a clash only when it shares a valid spelling with another owner's
+   name, and that spelling is shown.
+5. No clash between two owners is missed.
+6. Counts are exact however large they are, and come without listing the spellings.
