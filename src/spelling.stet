@@ -1,0 +1,55 @@
+// Reads what people type into the one form that spellings are compared in.
+import unicode
+
+// A name or a part of one. Throughout the program, a "letter" is any one of its code points.
+pub type Spelling = List<Char> where it.size > 0
+
+pub type Problem = empty | bad_character(Char) | leading_mark | hyphen_at_edge | encoded
+
+pub fn Problem.message(self) -> Text {
+  match self {
+    :empty => "a spelling is missing"
+    :bad_character('.') => "a name can't have a dot, so leave off the registry's ending"
+    :bad_character(letter) => "a name can't have the character U+{Int(letter).hex(4).upper_ascii()}"
+    :leading_mark => "a spelling can't start with a combining mark"
+    :hyphen_at_edge => "a name can't start or end with a hyphen"
+    :encoded => "write the name in its own letters, and not in the xn-- form"
+  }
+}
+
+// Punctuation and signs that some languages spell their domain names with, as Catalan does "l·l".
+const signs: [Char] = ['-', '·', '\u{375}', '\u{5f3}', '\u{5f4}', '\u{f0b}', '〇', '・']
+
+fn is_mark(letter: Char) -> Bool { unicode.category(letter) is :nonspacing_mark | :spacing_mark }
+
+fn is_allowed(letter: Char) -> Bool {
+  if unicode.is_default_ignorable(letter) { return false }
+  unicode.is_letter(letter) or unicode.is_digit(letter) or is_mark(letter) or signs.has(letter)
+}
+
+// True for a combining accent of the Latin, Greek and Cyrillic scripts.
+pub fn is_accent(letter: Char) -> Bool { letter is '\u{300}'..='\u{36f}' }
+
+// Reads one side of a substitution. Case and the way that an accent was typed make no difference,
+// just as in a browser's address bar.
+pub fn parse_part(text: Str) -> Spelling {
+  letters = unicode.nfkc(unicode.lower_simple(unicode.nfkc(text))).char_list()
+  first = letters.first() else fail Problem.empty
+  if letters.first_where(letter => not is_allowed(letter)) is some(letter) {
+    fail Problem.bad_character(letter)
+  }
+
+  if is_accent(first) { fail Problem.leading_mark }
+  letters
+}
+
+// Reads a whole name.
+pub fn parse_name(text: Str) -> Spelling {
+  name = parse_part(text)
+  if is_mark(name[0]) { fail Problem.leading_mark }
+  if name[0] == '-' or name[name.size - 1] == '-' { fail Problem.hyphen_at_edge }
+
+  // Taken as plain letters, an encoded name would hide its clashes.
+  if name.starts_with(['x', 'n', '-', '-']) { fail Problem.encoded }
+  name
+}

@@ -1,0 +1,31 @@
+test "case, width and separately typed accents make no difference" {
+  typed = each("müller", "MÜLLER", "mu\u{308}ller", "MU\u{308}LLER", "ｍüller")
+  expect parse_name(typed) == "müller".char_list()
+}
+
+test "the letters that registries treat specially are kept" {
+  typed = each("straße", "οδός", "col·legi", "हिन्दी", "コーヒー", "a-1")
+  expect parse_name(typed) == typed.char_list()
+}
+
+test "what can't be a name is refused" {
+  expect parse_name("") fails :empty
+  expect parse_name("müller.de") fails :bad_character('.')
+  expect parse_name("a b") fails :bad_character(' ')
+  expect parse_name("a\u{200b}b") fails :bad_character('\u{200b}')
+  expect parse_name("a\u{fe0f}") fails :bad_character('\u{fe0f}')
+  expect parse_name(each("\u{308}a", "\u{93f}")) fails :leading_mark
+  expect parse_name(each("-a", "a-", "-")) fails :hyphen_at_edge
+  expect parse_name("XN--mller-kva") fails :encoded
+}
+
+test "a part of a name may be a hyphen or a vowel sign, but not a bare accent" {
+  expect parse_part("-") == ['-']
+  expect parse_part("\u{93f}") == ['\u{93f}']
+  expect parse_part("\u{308}") fails :leading_mark
+}
+
+test "a name that's printed reads back the same" (typed: Text) {
+  name = parse_name(typed) catch _ { return }
+  expect parse_name(Text.from_chars(name)) == name
+}
