@@ -1,0 +1,105 @@
+// The policy officer's substitution table and length limits, and the file that holds them.
+import unicode
+import ./spelling { Spelling }
+
+// `original` in a name may be written as `replacement` in a variant.
+pub data Substitution { original: Spelling, replacement: Spelling }
+
+// The shortest and longest valid spellings, in letters.
+pub data Limits { shortest: Int, longest: Int } where 1 <= shortest <= longest
+
+pub fn Limits.allows(self, length: Int) -> Bool { @shortest <= length <= @longest }
+
+// Substitutions are filed by their first letter, since a table for Chinese has thousands.
+pub type Table { by_first_letter: Map<Char, List<Substitution>> = Map() }
+
+pub fn Table.of(substitutions: [Substitution]) -> Table {
+  var table = Table {}
+  for substitution in substitutions {
+    table.by_first_letter.get_or_insert(substitution.original[0], []).push_unique(substitution)
+  }
+
+  table
+}
+
+pub fn Table.starting_with(self, letter: Char) -> [Substitution] {
+  if @by_first_letter.get(letter) is some(substitutions) { substitutions } else { [] }
+}
+
+pub fn Table.all(self) -> List<Substitution> { @by_first_letter.values().flat_map(group => group) }
+
+pub data Policy { table: Table, limits: Limits }
+
+// A mistake in an input. `line` is none if it isn't in any one line of a file.
+pub data Mistake { line: Int? = none, message: Text }
+
+fn parse_side(text: Str) -> Spelling {
+  spelling.parse_part(unicode.trim(text)) catch problem {
+    fail Mistake { message: problem.message() }
+  }
+}
+
+// Reads "ß -> ss", which goes one way, or "ä = ae = æ", where each may replace each of the others.
+pub fn parse_substitutions(text: Str) -> List<Substitution> {
+  is_one_way = text.contains("->")
+  parts = text.split_text(if is_one_way { "->" } else { "=" }).list()
+  if parts.size < 2 or (is_one_way and (parts.size > 2 or text.has('='))) {
+    fail Mistake { message: "expected a substitution, such as \"ä = ae\" or \"ß -> ss\"" }
+  }
+
+  sides = parts.map(part => parse_side(part))
+  if Set.of(sides).size < sides.size {
+    fail Mistake { message: "a substitution has the same spelling twice" }
+  }
+
+  if is_one_way {
+    return [Substitution { original: sides[0], replacement: sides[1] }]
+  }
+
+  var substitutions = List<Substitution>()
+  for original in sides {
+    for replacement in sides {
+      if original != replacement { substitutions.push(Substitution { original, replacement }) }
+    }
+  }
+
+  substitutions
+}
+
+// What has been read of a policy file so far.
+type Draft { substitutions: List<Substitution> = [], shortest: Int? = none, longest: Int? = none }
+
+fn set_limit(edit limit: Int?, setting: Str, value: Str) {
+  if limit is not none { fail Mistake { message: "{setting} is given twice" } }
+  if value.to_int() is some(length) and length >= 1 {
+    limit = length
+  } else {
+    fail Mistake { message: "{setting} has to be a whole number, 1 or more" }
+  }
+}
+
+fn Draft.read_line(edit self, line: Str) {
+  content = line.cut('#').0
+  match unicode.words(content)[..] {
+    [] => {}
+    ["min-length", value] => set_limit(edit @shortest, "min-length", value)
+    ["max-length", value] => set_limit(edit @longest, "max-length", value)
+    ["min-length" | "max-length", ..] => {
+      fail Mistake { message: "expected a limit and one number, such as \"max-length 63\"" }
+    }
+    else => @substitutions.append(parse_substitutions(content))
+  }
+}
+
+pub fn parse(text: Str) -> Policy {
+  var draft = Draft {}
+  for index, line in text.lines() {
+    draft.read_line(line) catch mistake { fail Mistake { ..mistake, line: index + 1 } }
+  }
+
+  shortest = draft.shortest else 1
+  longest = draft.longest
+    else fail Mistake { message: "a line such as \"max-length 63\" is needed" }
+  if shortest > longest { fail Mistake { message: "min-length is above max-length" } }
+  Policy { table: Table.of(draft.substitutions), limits: Limits { shortest, longest } }
+}
