@@ -1,0 +1,38 @@
+// Walks a plain list of words. A place is the number of letters written, and the words' endings.
+type Listed { words: List<Text> }
+
+Listed is Walk {
+  Place = (Int, List<Text>)
+
+  fn start(self) -> (Int, List<Text>) { (0, @words) }
+  fn is_end(self, place: (Int, List<Text>)) -> Bool { place.1.has("") }
+
+  fn moves(self, place: (Int, List<Text>)) -> List<Move<(Int, List<Text>)>> {
+    ['a', 'b'].list().filter_map((letter: Char) => {
+      endings: List<Text> =
+        place.1.filter_map(word => word.strip_prefix("{letter}").map(rest => copy rest))
+      if endings.is_empty() { none } else { Move { letter, to: (place.0 + 1, endings) } }
+    })
+  }
+}
+
+// With two letters, generated words often repeat, and start or end alike.
+type Letter = a | b
+
+fn texts(words: [List<Letter>]) -> List<Text> {
+  words.map(word => word.map(letter => letter.name).join(""))
+}
+
+fn automaton_of(words: [Text]) -> Automaton { build(Listed { words }) }
+
+test "each distinct word counts once" (generated: List<List<Letter>>) {
+  words = texts(generated)
+  expect automaton_of(words).count().decimal() == "{Set.of(words).size}"
+}
+
+test "words that end alike share their states" {
+  automaton = automaton_of(["aab", "bab"])
+  expect automaton.states.size == 4
+  expect automaton.states[0].after('b') == 1
+  expect automaton.states[1].after('b') is none
+}
