@@ -1,0 +1,55 @@
+import ./model
+
+fn size(rules: Str, name: Str, limits: Str = "max-length 63") -> Text {
+  bundle(policy.parse("{limits}\n{rules}"), spelling.parse_name(name)).count().decimal()
+}
+
+test "a name is in its own bundle, with each mix of substitutions" {
+  expect size("", "müller") == "1"
+  expect size("ü = ue", each("müller", "mueller")) == "2"
+  expect size("ü = ue\nß = ss", "grüße") == "4"
+  expect size("ß -> ss", "straße") == "2"
+  expect size("ß -> ss", "strasse") == "1"
+}
+
+test "a spelling that's reached in several ways counts once" {
+  expect size("s -> ss", "sss") == "4"  // There are eight ways, but only the length differs.
+  expect size("a -> x\nb -> y\nab -> xy", "ab") == "4"
+  expect size("a -> ax\nb -> xb", "ab") == "3"
+}
+
+test "overlapping substitutions are alternatives" {
+  expect size("ß = ss", "sss") == "3"
+  expect size("ß = ss", "s".repeat(63)) == "10610209857723"  // The 64th Fibonacci number.
+}
+
+test "what a substitution wrote isn't replaced again" { expect size("a -> b\nb -> c", "a") == "2" }
+
+test "only the spellings within the limits count" {
+  expect size("ä = ae", "äää", "max-length 6") == "8"
+  expect size("ä = ae", "äää", "max-length 5") == "7"
+  expect size("ä = ae", "äää", "min-length 4\nmax-length 5") == "6"
+  expect size("ä = ae", "äää", "max-length 2") == "0"
+  expect size("ä = ae", "aeae", "max-length 2") == "1"  // The name is too long, but "ää" isn't.
+  expect size("ä = ae", "äää", "max-length 9223372036854775807") == "8"
+}
+
+test "a variant can't start or end with a hyphen" {
+  expect size("ー = -", "コーヒー") == "2"
+  expect size("x -> -", "xxx") == "2"
+}
+
+test "a separate accent stays with its letter" {
+  expect size("ẹ = e", "ẹ\u{301}") == "1"
+  expect size("ẹ\u{301} = é", "ẹ\u{301}") == "2"
+}
+
+test "a count can be too large for 128 bits" {
+  expect size("a = á = à = â = ã", "a".repeat(63))
+    == "108420217248550443400745280086994171142578125"
+}
+
+test "a bundle is as large as the model's" (world: model.World, letters: model.Name) {
+  name = model.spell(letters)
+  expect size(world.policy_file(), name, "") == "{world.bundle(name).size}"
+}
