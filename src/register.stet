@@ -1,0 +1,44 @@
+// The registered names and their owners, and the file that lists them.
+import unicode
+import ./policy { Mistake }
+import ./spelling { Spelling }
+
+pub data Registration { name: Spelling, owner: Text }
+
+Registration is Shown {
+  fn text(self) -> Text { "{Text.from_chars(@name)} ({@owner})" }
+}
+
+// Two owners are the same if they're spelled the same, apart from spacing and how accents were
+// typed.
+fn parse_owner(text: Str) -> Text {
+  owner = unicode.nfc(unicode.words(text).join(" "))
+  if owner.is_empty() { fail Mistake { message: "a name needs an owner" } }
+  if owner.chars.any(letter => letter.is_unsafe_to_print()) {
+    fail Mistake { message: "an owner can't have a control character" }
+  }
+
+  owner
+}
+
+pub fn Registration.parse(name: Str, owner: Str) -> Registration {
+  letters = spelling.parse_name(name) catch problem { fail Mistake { message: problem.message() } }
+  Registration { name: letters, owner: parse_owner(owner) }
+}
+
+// Reads lines such as "müller Müller GmbH". A repeat of a name with the same owner is dropped.
+pub fn parse(text: Str) -> List<Registration> {
+  var registrations = Set<Registration>()
+  for index, line in text.lines() {
+    content = unicode.trim(line)
+    if content.is_empty() or content.starts_with("#") { continue }
+    (name, owner) = unicode.split_prefix_where(content, letter => not letter.is_space())
+    registration = Registration.parse(name, owner) catch mistake {
+      fail Mistake { ..mistake, line: index + 1 }
+    }
+
+    registrations.add(registration)
+  }
+
+  registrations.keys()
+}

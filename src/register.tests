@@ -1,0 +1,16 @@
+fn listed(text: Str) -> Text { parse(text).map(registration => "{registration}").join(", ") }
+
+test "each line has a name and then its owner" {
+  expect listed("") == ""
+  expect listed("# Names\r\n Müller\tMu\u{308}ller   GmbH \r\n\r\nbar Customer #12")
+    == "müller (Müller GmbH), bar (Customer #12)"
+}
+
+test "a repeated name is kept only if it has another owner" {
+  expect listed("bar Ann\nBAR Ann\nbar ann") == "bar (Ann), bar (ann)"
+}
+
+test "a mistake is reported with its line" {
+  line = each("bar", "bar.de Ann", "-bar Ann", "bar,Ann", "bar A\u{1b}nn")
+  expect parse("# Names\nfoo Ann\n{line}") fails Mistake { line: some(3), .. }
+}
