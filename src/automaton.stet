@@ -74,3 +74,63 @@ fn Automaton.counts(self) -> List<Nat> {
 
 // Returns the number of spellings.
 pub fn Automaton.count(self) -> Nat { @counts()[0] }
+
+// Returns the spelling that has `rank` others before it, by skipping whole branches.
+fn Automaton.spelling_at(self, counts: [Nat], rank: Nat) -> List<Char> {
+  var letters = List<Char>(), id: Size = 0, to_skip = copy rank
+  loop {
+    state = @states[id]
+    if state.is_end {
+      to_skip = to_skip.checked_sub(Nat.from_u64(1)) else return letters
+    }
+
+    var branch = 0
+    while to_skip.checked_sub(counts[state.edges[branch].to]) is some(rest) {
+      to_skip = rest
+      branch += 1
+    }
+
+    letters.push(state.edges[branch].letter)
+    id = state.edges[branch].to
+  }
+}
+
+// Returns the first `wanted` spellings in order of their code points, or all if there are fewer.
+pub fn Automaton.first(self, wanted: Size) -> List<List<Char>> {
+  counts = @counts()
+  var spellings = List<List<Char>>()
+  for index in 0..wanted {
+    rank = Nat.from_u64(u64(index))
+    if rank.compare(counts[0]) >= 0 { break }
+    spellings.push(@spelling_at(counts, rank))
+  }
+
+  spellings
+}
+
+// Follows two automata at once. A place is a state of each.
+type Both { left: read Automaton, right: read Automaton }
+
+Both is Walk {
+  Place = (Size, Size)
+
+  fn start(self) -> (Size, Size) { (0, 0) }
+
+  fn is_end(self, place: (Size, Size)) -> Bool {
+    @left.states[place.0].is_end and @right.states[place.1].is_end
+  }
+
+  fn moves(self, place: (Size, Size)) -> List<Move<(Size, Size)>> {
+    var moves = List<Move<(Size, Size)>>()
+    for edge in @left.states[place.0].edges {
+      if @right.states[place.1].after(edge.letter) is some(to) {
+        moves.push(Move { letter: edge.letter, to: (edge.to, to) })
+      }
+    }
+
+    moves
+  }
+}
+
+// Returns the spellings that are in both.
+pub fn intersect(left: Automaton, right: Automaton) -> Automaton { build(Both { left, right }) }

@@ -36,3 +36,28 @@ test "words that end alike share their states" {
   expect automaton.states[0].after('b') == 1
   expect automaton.states[1].after('b') is none
 }
+
+fn first_texts(automaton: Automaton, wanted: Size) -> List<Text> {
+  automaton.first(wanted).map(letters => Text.from_chars(letters))
+}
+
+test "the first words come in order, once each" (generated: List<List<Letter>>, wanted: u8) {
+  words = texts(generated)
+  expect first_texts(automaton_of(words), wanted)
+    == Set.of(words).keys().sorted().first_items(wanted)
+}
+
+test "an intersection has the words that are in both" (
+  left: List<List<Letter>>,
+  right: List<List<Letter>>,
+) {
+  shared = Set.of(texts(left)).intersection(Set.of(texts(right))).keys().sorted()
+  both = intersect(automaton_of(texts(left)), automaton_of(texts(right)))
+  expect first_texts(both, shared.size + 1) == shared
+  expect both.count().decimal() == "{shared.size}"
+}
+
+test "a path that leads to no word is passed over" {
+  both = intersect(automaton_of(["aaa", "b"]), automaton_of(["aab", "b"]))
+  expect first_texts(both, 5) == ["b"]
+}

@@ -49,7 +49,10 @@ test "a count can be too large for 128 bits" {
     == "108420217248550443400745280086994171142578125"
 }
 
-test "a bundle is as large as the model's" (world: model.World, letters: model.Name) {
+test "a bundle has just the model's spellings" (world: model.World, letters: model.Name) {
   name = model.spell(letters)
-  expect size(world.policy_file(), name, "") == "{world.bundle(name).size}"
+  expected = world.bundle(name)
+  expect size(world.policy_file(), name, "") == "{expected.size}"
+  found = bundle(policy.parse(world.policy_file()), name.char_list()).first(expected.size + 1)
+  expect found.map(variant => Text.from_chars(variant)) == expected
 }
