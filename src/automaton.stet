@@ -96,7 +96,7 @@ fn Automaton.spelling_at(self, counts: [Nat], rank: Nat) -> List<Char> {
 }
 
 // Returns the first `wanted` spellings in order of their code points, or all if there are fewer.
-pub fn Automaton.first(self, wanted: Size) -> List<List<Char>> {
+pub fn Automaton.first(self, wanted: Int) -> List<List<Char>> {
   counts = @counts()
   var spellings = List<List<Char>>()
   for index in 0..wanted {

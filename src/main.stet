@@ -2,6 +2,7 @@
 import cli
 import io
 import system
+import ./clashes { ShowCount }
 import ./policy { Mistake, Policy }
 import ./register { Registration }
 import ./report
@@ -9,8 +10,15 @@ import ./report
 // Counts the spellings that a registry must reserve with each domain name, and finds clashes.
 type Command =
   | sizes(policy: cli.File, names: cli.File)  // count the spellings in each name's bundle
+  // allow or block an application
+  | check(policy: cli.File, names: cli.File, name: Text, owner: Text, Detail)
+
+data Detail {
+  show: ShowCount = 3,  // how many shared spellings to show for each clash
+}
 
 Command is cli.Cli
+Detail is cli.Cli
 
 // The run has no answer, because of what it was given.
 type BadInput { message: Text }
@@ -32,18 +40,35 @@ fn read_names(file: cli.File) -> List<Registration> {
   register.parse(read_text(file)) catch Mistake(mistake) { fail locate(mistake, file.text()) }
 }
 
-fn run(command: Command) -> Text {
+data Answer { output: Text, exit_code: u8 = 0 }
+
+fn check(policy: Policy, names: [Registration], name: Str, owner: Str, show: ShowCount) -> Answer {
+  application = Registration.parse(name, owner) catch mistake {
+    fail locate(mistake, "the application")
+  }
+
+  verdict = clashes.judge(policy, names, application, show)
+  exit_code: u8 = if verdict is :allowed { 0 } else { 1 }
+  Answer { output: report.verdict(policy, application, verdict), exit_code }
+}
+
+fn run(command: Command) -> Answer {
   match command {
-    :sizes(policy_file, names) => report.sizes(read_policy(policy_file), read_names(names))
+    :sizes(policy_file, names) => {
+      Answer { output: report.sizes(read_policy(policy_file), read_names(names)) }
+    }
+    :check(policy_file, names, name, owner, detail) => {
+      check(read_policy(policy_file), read_names(names), name, owner, detail.show)
+    }
   }
 }
 
 fn main() -> u8 {
   command = cli.read<Command>("variants") catch e { return cli.report(e) }
-  output = run(command) catch e {
+  answer = run(command) catch e {
     return io.report(2, "variants: {system.unquoted_line(e.message)}")
   }
 
-  io.write_stdout(output) catch e { return io.report(3, "variants: output was lost: {e}") }
-  0
+  io.write_stdout(answer.output) catch e { return io.report(3, "variants: output was lost: {e}") }
+  answer.exit_code
 }

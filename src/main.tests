@@ -32,6 +32,40 @@ test "sizes lists each name's bundle, in the file's order" with scenarios {
   })
 }
 
+test "an application that clashes is blocked, and the spellings are shown" with scenarios {
+  expected = """
+    Blocked: größenmassstaebe (Eve) clashes with 1 name.
+      with größenmaßstäbe (Institut Maß) it shares 16 spellings: groessenmassstaebe and 15 more
+
+    """
+  with_example(() => {
+    expect run_command("check policy names Größenmassstaebe Eve --show 1")
+      == CommandResult { exit_code: 1, stdout: expected }
+    expect run_command("check policy names müller Eve").stdout.lines().size == 3
+  })
+}
+
+test "an owner's own names don't block an application" with scenarios {
+  with_example(() => {
+    expect run_command("check policy names soeren 'Sören Brandt'")
+      == CommandResult { stdout: "Allowed: soeren (Sören Brandt) would reserve 2 spellings.\n" }
+    expect run_command("check policy names soeren 'Søren Holm'").exit_code == 1
+  })
+}
+
+test "an application has to be a valid name" with scenarios {
+  with_example(() => {
+    too_short = "Refused: öl (Eve) has 2 letters, and a name must have 3 to 20.\n"
+    expect run_command("check policy names öl Eve")
+      == CommandResult { exit_code: 1, stdout: too_short }
+    expect run_command("check policy names oel.de Eve")
+      == refusal("the application: a name can't have a dot, so leave off the registry's ending")
+    expect run_command("check policy names oel ' '")
+      == refusal("the application: a name needs an owner")
+    expect run_command("check policy names müller Eve --show 0").exit_code == 2
+  })
+}
+
 test "a mistake in a file is reported with its place" with scenarios {
   with_example(() => {
     expect run_command("sizes policy x") == refusal("x: no such file or folder")

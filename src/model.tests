@@ -62,3 +62,22 @@ pub fn World.bundle(self, name: Str) -> List<Text> {
     .filter(text => @allows_length(text) and not text.starts_with("-") and not text.ends_with("-"))
     .sorted()
 }
+
+pub type Owner = ann | bob | eve
+pub data Entry { letters: Name, owner: Owner }
+
+pub fn Entry.name(self) -> Text { spell(@letters) }
+pub fn Entry.label(self) -> Text { "{@name()} ({@owner.name})" }
+
+pub fn names_file(entries: [Entry]) -> Text {
+  entries.map(entry => "{entry.name()} {entry.owner.name}\n").join("")
+}
+
+pub data Clash { first: Text, second: Text, spellings: List<Text> }
+
+pub fn World.clash(self, first: Entry, second: Entry) -> Clash? {
+  theirs = Set.of(@bundle(second.name()))
+  spellings = @bundle(first.name()).filter(text => theirs.has(text))
+  if first.owner == second.owner or spellings.is_empty() { return none }
+  Clash { first: first.label(), second: second.label(), spellings }
+}

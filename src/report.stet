@@ -2,11 +2,27 @@
 import big { Nat }
 import parallel
 import unicode
+import ./clashes { Clash, Verdict }
 import ./policy { Policy }
 import ./register { Registration }
 import ./variants
 
 fn with_commas(count: Nat) -> Text { count.decimal().with_commas() }
+
+fn with_noun(count: Nat, singular: Str, plural: Str) -> Text {
+  "{with_commas(count)} {if count.to_u64() == 1 { singular } else { plural }}"
+}
+
+fn spellings(count: Nat) -> Text { with_noun(count, "spelling", "spellings") }
+
+// Words a clash's spellings, as in "3 spellings: a, b and 1 more".
+fn shared_spellings(clash: Clash) -> Text {
+  shown = clash.shown.map(letters => Text.from_chars(letters)).join(", ")
+  others = clash.count.checked_sub(Nat.from_u64(u64(clash.shown.size)))
+    else panic("a clash shows no more spellings than it has")
+  more = if others.is_zero() { "" } else { " and {with_commas(others)} more" }
+  "{spellings(clash.count)}: {shown}{more}"
+}
 
 pub fn sizes(policy: Policy, registrations: [Registration]) -> Text {
   rows = parallel.map(registrations, registration => {
@@ -16,4 +32,22 @@ pub fn sizes(policy: Policy, registrations: [Registration]) -> Text {
 
   heading: List<List<Text>> = [["Name", "Owner", "Spellings"]]
   unicode.format_table(heading + rows, [:left, :left, :right])
+}
+
+pub fn verdict(policy: Policy, application: Registration, decided: Verdict) -> Text {
+  match decided {
+    :allowed => {
+      size = variants.bundle(policy, application.name).count()
+      "Allowed: {application} would reserve {spellings(size)}.\n"
+    }
+    :bad_length => {
+      length = application.name.size.with_noun("letter", "letters")
+      limits = "{policy.limits.shortest} to {policy.limits.longest}"
+      "Refused: {application} has {length}, and a name must have {limits}.\n"
+    }
+    :blocked(found) => {
+      lines = found.map(clash => "  with {clash.second} it shares {shared_spellings(clash)}\n")
+      "Blocked: {application} clashes with {found.size.with_noun("name", "names")}.\n{lines.join("")}"
+    }
+  }
 }

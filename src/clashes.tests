@@ -1,0 +1,52 @@
+import ./model
+import ./register
+
+const show_all = Int.max_value()
+
+fn as_model(clash: Clash) -> model.Clash {
+  expect clash.count.decimal() == "{clash.shown.size}"
+  spellings = clash.shown.map(letters => Text.from_chars(letters))
+  model.Clash { first: "{clash.first}", second: "{clash.second}", spellings }
+}
+
+// Returns the spellings that block Eve's application for a name.
+fn blocking(policy_file: Str, names_file: Str, name: Str) -> List<Text> {
+  application = Registration.parse(name, "Eve")
+  match judge(policy.parse(policy_file), register.parse(names_file), application, show_all) {
+    :allowed => []
+    :bad_length => panic("the test's name is within its limits")
+    :blocked(found) => found.flat_map(clash => as_model(clash).spellings)
+  }
+}
+
+test "two names can clash over a spelling that's neither of them" {
+  expect blocking("max-length 4\nä = ae\næ = ae", "bär Ann", "bær") == ["baer"]
+}
+
+test "a shared spelling that's outside the limits blocks nobody" {
+  expect blocking("max-length 3\nä = ae\næ = ae", "bär Ann", "bær") == []
+  expect blocking("min-length 4\nmax-length 9\nae -> x\noe -> x", "baer Ann", "boer") == []
+}
+
+test "a registered name that's now too long still holds its valid variants" {
+  expect blocking("max-length 3\nä = ae", "baer Ann", "bär") == ["bär"]
+}
+
+test "a verdict is the model's" (
+  world: model.World,
+  entries: List<model.Entry>,
+  applicant: model.Entry,
+) {
+  application = Registration.parse(applicant.name(), applicant.owner.name)
+  registrations = register.parse(model.names_file(entries))
+  expected = Set.of(entries).keys().filter_map(entry => world.clash(applicant, entry))
+  is_valid = world.allows_length(applicant.name())
+  match judge(policy.parse(world.policy_file()), registrations, application, show_all) {
+    :bad_length => expect not is_valid
+    :allowed => expect is_valid and expected.is_empty()
+    :blocked(found) => {
+      expect is_valid and not found.is_empty()
+      expect found.map(clash => as_model(clash)) == expected
+    }
+  }
+}
