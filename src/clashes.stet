@@ -2,6 +2,7 @@
 import big { Nat }
 import parallel
 import ./automaton { Automaton }
+import ./index { Index }
 import ./policy { Policy }
 import ./register { Registration }
 import ./variants
@@ -42,4 +43,18 @@ pub fn judge(
     parallel.map(registrations, other => clash_between(policy, application, bundle, other, show))
   found = outcomes.filter_map(outcome => outcome)
   if found.is_empty() { :allowed } else { :blocked(found) }
+}
+
+// Returns every clash among the registered names, in the register's order.
+pub fn among(policy: Policy, registrations: [Registration], show: ShowCount) -> List<Clash> {
+  names = Index(policy.table, registrations)
+  found = parallel.filled_by(registrations.size, position => {
+    first = registrations[position]
+    bundle = variants.bundle(policy, first.name)
+    names.candidates(bundle)
+      .filter(other => other > position)
+      .filter_map(other => clash_between(policy, first, bundle, registrations[other], show))
+  })
+
+  found.flat_map(clashes => clashes)
 }

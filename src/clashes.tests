@@ -50,3 +50,23 @@ test "a verdict is the model's" (
     }
   }
 }
+
+fn clashes_in(world: model.World, entries: [model.Entry]) -> List<model.Clash> {
+  registrations = register.parse(model.names_file(entries))
+  among(policy.parse(world.policy_file()), registrations, show_all).map(clash => as_model(clash))
+}
+
+test "a register's clashes are the model's" (world: model.World, entries: List<model.Entry>) {
+  expect clashes_in(world, entries) == world.clashes(entries)
+}
+
+test "no clash is missed when every short name is taken" (world: model.World) {
+  set_time_limit(120s)
+  entries = model.crowded_register()
+  expect clashes_in(world, entries) == world.clashes(entries)
+}
+
+test "one name with two owners is a clash, even with no substitutions" {
+  found = among(policy.parse("max-length 9"), register.parse("bar Ann\nbar Bob"), 1)
+  expect found.map(clash => as_model(clash).spellings) == [["bar"]]
+}

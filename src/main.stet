@@ -9,8 +9,9 @@ import ./report
 
 // Counts the spellings that a registry must reserve with each domain name, and finds clashes.
 type Command =
-  | sizes(policy: cli.File, names: cli.File)  // count the spellings in each name's bundle
+  | sizes(policy: cli.File, names: cli.File)            // count the spellings in each name's bundle
   // allow or block an application
+  | clashes(policy: cli.File, names: cli.File, Detail)  // list the spellings that two owners claim
   | check(policy: cli.File, names: cli.File, name: Text, owner: Text, Detail)
 
 data Detail {
@@ -42,6 +43,14 @@ fn read_names(file: cli.File) -> List<Registration> {
 
 data Answer { output: Text, exit_code: u8 = 0 }
 
+fn list_clashes(policy: Policy, names: [Registration], show: ShowCount) -> Answer {
+  found = clashes.among(policy, names, show)
+  Answer {
+    output: report.clash_list(names.size, found),
+    exit_code: if found.is_empty() { 0 } else { 1 },
+  }
+}
+
 fn check(policy: Policy, names: [Registration], name: Str, owner: Str, show: ShowCount) -> Answer {
   application = Registration.parse(name, owner) catch mistake {
     fail locate(mistake, "the application")
@@ -56,6 +65,9 @@ fn run(command: Command) -> Answer {
   match command {
     :sizes(policy_file, names) => {
       Answer { output: report.sizes(read_policy(policy_file), read_names(names)) }
+    }
+    :clashes(policy_file, names, detail) => {
+      list_clashes(read_policy(policy_file), read_names(names), detail.show)
     }
     :check(policy_file, names, name, owner, detail) => {
       check(read_policy(policy_file), read_names(names), name, owner, detail.show)

@@ -32,6 +32,20 @@ test "sizes lists each name's bundle, in the file's order" with scenarios {
   })
 }
 
+test "clashes lists the names of different owners that share spellings" with scenarios {
+  expected = """
+    1 clash among 9 names.
+      müller (Müller GmbH) and mueller (Anna Mueller) share 2 spellings: mueller, müller
+
+    """
+  with_example(() => {
+    expect run_command("clashes policy names") == CommandResult { exit_code: 1, stdout: expected }
+    write_file("empty", "")
+    expect run_command("clashes policy empty")
+      == CommandResult { stdout: "0 clashes among 0 names.\n" }
+  })
+}
+
 test "an application that clashes is blocked, and the spellings are shown" with scenarios {
   expected = """
     Blocked: größenmassstaebe (Eve) clashes with 1 name.

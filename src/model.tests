@@ -81,3 +81,29 @@ pub fn World.clash(self, first: Entry, second: Entry) -> Clash? {
   if first.owner == second.owner or spellings.is_empty() { return none }
   Clash { first: first.label(), second: second.label(), spellings }
 }
+
+// Compares every pair of names.
+pub fn World.clashes(self, entries: [Entry]) -> List<Clash> {
+  once = Set.of(entries).keys()
+  var found = List<Clash>()
+  for position, first in once {
+    found.append(once[position + 1..].filter_map(second => @clash(first, second)))
+  }
+
+  found
+}
+
+// Every name of one to three letters, with the owners taking turns.
+pub fn crowded_register() -> List<Entry> {
+  ends = [Letter.a, Letter.e, Letter.umlaut]
+  var names = List<Name>()
+  for first in ends {
+    names.push([first])
+    for last in ends {
+      names.push([first, last])
+      for middle in Letter.all { names.push([first, middle, last]) }
+    }
+  }
+
+  List.filled_by(names.size, at => Entry { letters: names[at], owner: Owner.all[at % 3] })
+}

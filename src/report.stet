@@ -24,6 +24,10 @@ fn shared_spellings(clash: Clash) -> Text {
   "{spellings(clash.count)}: {shown}{more}"
 }
 
+fn clash_line(clash: Clash) -> Text {
+  "  {clash.first} and {clash.second} share {shared_spellings(clash)}\n"
+}
+
 pub fn sizes(policy: Policy, registrations: [Registration]) -> Text {
   rows = parallel.map(registrations, registration => {
     size = variants.bundle(policy, registration.name).count()
@@ -50,4 +54,10 @@ pub fn verdict(policy: Policy, application: Registration, decided: Verdict) -> T
       "Blocked: {application} clashes with {found.size.with_noun("name", "names")}.\n{lines.join("")}"
     }
   }
+}
+
+pub fn clash_list(name_count: Size, found: [Clash]) -> Text {
+  heading =
+    "{found.size.with_noun("clash", "clashes")} among {name_count.with_noun("name", "names")}.\n"
+  heading + found.map(clash => clash_line(clash)).join("")
 }
