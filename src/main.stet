@@ -3,7 +3,8 @@ import cli
 import io
 import system
 import ./clashes { ShowCount }
-import ./policy { Mistake, Policy }
+import ./impact
+import ./policy { Mistake, Policy, Substitution }
 import ./register { Registration }
 import ./report
 
@@ -13,6 +14,10 @@ type Command =
   // allow or block an application
   | clashes(policy: cli.File, names: cli.File, Detail)  // list the spellings that two owners claim
   | check(policy: cli.File, names: cli.File, name: Text, owner: Text, Detail)
+  // show the effect of adding substitutions, such as "ø = oe"
+  | impact(policy: cli.File, names: cli.File, substitution: Proposals, Detail)
+
+type Proposals = List<Text> where it.size > 0
 
 data Detail {
   show: ShowCount = 3,  // how many shared spellings to show for each clash
@@ -61,6 +66,21 @@ fn check(policy: Policy, names: [Registration], name: Str, owner: Str, show: Sho
   Answer { output: report.verdict(policy, application, verdict), exit_code }
 }
 
+fn parse_proposal(proposal: Str) -> List<Substitution> {
+  policy.parse_substitutions(proposal) catch mistake { fail locate(mistake, "\"{proposal}\"") }
+}
+
+fn try_adding(
+  current: Policy,
+  names: [Registration],
+  proposals: [Text],
+  show: ShowCount,
+) -> Answer {
+  effect = impact.of_adding(proposals.flat_map(each => parse_proposal(each)), current, names, show)
+  exit_code: u8 = if effect.new_clashes.is_empty() { 0 } else { 1 }
+  Answer { output: report.impact_summary(names.size, effect), exit_code }
+}
+
 fn run(command: Command) -> Answer {
   match command {
     :sizes(policy_file, names) => {
@@ -71,6 +91,9 @@ fn run(command: Command) -> Answer {
     }
     :check(policy_file, names, name, owner, detail) => {
       check(read_policy(policy_file), read_names(names), name, owner, detail.show)
+    }
+    :impact(policy_file, names, proposals, detail) => {
+      try_adding(read_policy(policy_file), read_names(names), proposals, detail.show)
     }
   }
 }

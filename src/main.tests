@@ -80,6 +80,32 @@ test "an application has to be a valid name" with scenarios {
   })
 }
 
+test "impact shows the bundles and the clashes that would grow" with scenarios {
+  expected = """
+    Bundles that grow: 3 of 9
+      müller (Müller GmbH) from 2 to 4 spellings
+      mueller (Anna Mueller) from 2 to 4 spellings
+      søren (Søren Holm) from 1 to 2 spellings
+    New clashes: 1
+      søren (Søren Holm) and sören (Sören Brandt) share 1 spelling: soeren
+    Existing clashes that grow: 1
+      müller (Müller GmbH) and mueller (Anna Mueller) from 2 to 4 spellings: mueler and 3 more
+
+    """
+  with_example(() => {
+    expect run_command("impact policy names 'ø = oe' 'll -> l' --show 1")
+      == CommandResult { exit_code: 1, stdout: expected }
+  })
+}
+
+test "a substitution that's in the table already has no impact" with scenarios {
+  expected = "Bundles that grow: 0 of 9\nNew clashes: 0\nExisting clashes that grow: 0\n"
+  with_example(() => {
+    expect run_command("impact policy names ä=ae") == CommandResult { stdout: expected }
+    expect run_command("impact policy names 'ä ='") == refusal("\"ä =\": a spelling is missing")
+  })
+}
+
 test "a mistake in a file is reported with its place" with scenarios {
   with_example(() => {
     expect run_command("sizes policy x") == refusal("x: no such file or folder")

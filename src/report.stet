@@ -3,6 +3,7 @@ import big { Nat }
 import parallel
 import unicode
 import ./clashes { Clash, Verdict }
+import ./impact { Impact }
 import ./policy { Policy }
 import ./register { Registration }
 import ./variants
@@ -60,4 +61,22 @@ pub fn clash_list(name_count: Size, found: [Clash]) -> Text {
   heading =
     "{found.size.with_noun("clash", "clashes")} among {name_count.with_noun("name", "names")}.\n"
   heading + found.map(clash => clash_line(clash)).join("")
+}
+
+pub fn impact_summary(name_count: Size, impact: Impact) -> Text {
+  var text = "Bundles that grow: {impact.grown.size.with_commas()} of {name_count.with_commas()}\n"
+  for growth in impact.grown {
+    text += "  {growth.registration} from {with_commas(growth.before)} to {spellings(growth.after)}\n"
+  }
+
+  text += "New clashes: {impact.new_clashes.size.with_commas()}\n"
+  for clash in impact.new_clashes { text += clash_line(clash) }
+
+  text += "Existing clashes that grow: {impact.wider_clashes.size.with_commas()}\n"
+  for wider in impact.wider_clashes {
+    text += "  {wider.clash.first} and {wider.clash.second} from {with_commas(wider.before)} to "
+    text += "{shared_spellings(wider.clash)}\n"
+  }
+
+  text
 }

@@ -1,0 +1,48 @@
+// Works out what adding substitutions would do to the registered names. It only ever adds
+// spellings, so no bundle shrinks and no clash goes away.
+import big { Nat }
+import parallel
+import ./clashes { Clash, ShowCount }
+import ./policy { Policy, Substitution, Table }
+import ./register { Registration }
+import ./variants
+
+pub data Growth { registration: Registration, before: Nat, after: Nat }
+
+// A clash that was there already, over `before` spellings.
+pub data WiderClash { clash: Clash, before: Nat }
+
+pub data Impact { grown: List<Growth>, new_clashes: List<Clash>, wider_clashes: List<WiderClash> }
+
+fn growth(current: Policy, proposed: Policy, registration: Registration) -> Growth? {
+  before = variants.bundle(current, registration.name).count()
+  after = variants.bundle(proposed, registration.name).count()
+  if before == after { none } else { Growth { registration, before, after } }
+}
+
+pub fn of_adding(
+  added: [Substitution],
+  current: Policy,
+  registrations: [Registration],
+  show: ShowCount,
+) -> Impact {
+  proposed = Policy { table: Table.of(current.table.all() + added), limits: current.limits }
+  grown =
+    parallel.map(registrations, each => growth(current, proposed, each)).filter_map(each => each)
+
+  known = Map.of(
+    clashes.among(current, registrations, 1),
+    clash => ((clash.first, clash.second), clash.count),
+  )
+  var impact = Impact { grown, new_clashes: [], wider_clashes: [] }
+  for clash in clashes.among(proposed, registrations, show) {
+    match known.get((clash.first, clash.second)) {
+      none => impact.new_clashes.push(clash)
+      some(before) => if before != clash.count {
+        impact.wider_clashes.push(WiderClash { clash, before })
+      }
+    }
+  }
+
+  impact
+}
