@@ -10,9 +10,11 @@ import ./report
 
 // Counts the spellings that a registry must reserve with each domain name, and finds clashes.
 type Command =
-  | sizes(policy: cli.File, names: cli.File)            // count the spellings in each name's bundle
+  // count the spellings in each name's bundle
+  | sizes(policy: cli.File, names: cli.File)
+  // list the spellings that two owners claim
+  | clashes(policy: cli.File, names: cli.File, Detail)
   // allow or block an application
-  | clashes(policy: cli.File, names: cli.File, Detail)  // list the spellings that two owners claim
   | check(policy: cli.File, names: cli.File, name: Text, owner: Text, Detail)
   // show the effect of adding substitutions, such as "ø = oe"
   | impact(policy: cli.File, names: cli.File, substitution: Proposals, Detail)

@@ -138,3 +138,9 @@ test "lost output is reported" with scenarios {
     expect process.wait_for_exit(1m) == 3
   })
 }
+
+test "the help describes each command" with scenarios {
+  with_example(() => {
+    expect run_command("--help").stdout.contains("NAME OWNER        allow or block an application")
+  })
+}
