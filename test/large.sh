@@ -1,0 +1,41 @@
+#!/bin/sh
+# Runs each command of the built program, $PROGRAM, on a large register and on huge bundles.
+set -e
+
+expect_line() {
+  grep -qxF -- "$1" out || { echo "expected '$1', but got: $(head -5 out)"; exit 1; }
+}
+
+# Runs a command that finds a clash, and so exits with 1.
+expect_clash() {
+  code=0
+  "$PROGRAM" "$@" > out || code=$?
+  [ "$code" = 1 ] || { echo "$*: expected exit code 1, but got $code"; exit 1; }
+}
+
+# Comparing these 200,000 names pair by pair would take days. Each thousandth has a rival.
+printf 'max-length 63\nä = ae\nß = ss\n' > policy
+awk 'BEGIN {
+  for (i = 0; i < 200000; i++) print "bär-" i "-straße owner" i
+  for (i = 0; i < 200000; i += 1000) print "baer-" i "-strasse rival\nbær-" i "-straße latecomer"
+}' > names
+
+"$PROGRAM" sizes policy names > out
+[ "$(grep -c ' 4$' out)" = 200200 ]
+
+expect_clash clashes policy names
+expect_line '200 clashes among 200,400 names.'
+
+expect_clash check policy names baer-199999-straße applicant
+expect_line 'Blocked: baer-199999-straße (applicant) clashes with 1 name.'
+
+expect_clash impact policy names 'æ = ae'
+expect_line 'New clashes: 400'
+
+# Names of the DNS's full length, which share 5^63 spellings.
+printf 'max-length 63\na = á = à = â = ã\n' > policy
+plain=$(printf '%063d' 0 | tr 0 a)
+accented=$(echo "$plain" | sed 's/a/á/g')
+printf '%s Ann\n%s Bob\n' "$plain" "$accented" > names
+expect_clash clashes policy names --show 1
+grep -qF "share 108,420,217,248,550,443,400,745,280,086,994,171,142,578,125 spellings: $plain" out
