@@ -2,8 +2,17 @@
 // just one path through it, so counting paths counts distinct spellings.
 import big { Nat }
 
+part proofs/automaton
+
 // A step that writes one letter.
 pub data Move<P> { letter: Char, to: P }
+
+// True if the moves are in order of their letters, with at most one for each.
+pub spec fn is_deterministic<P>(moves: [Move<P>]) -> Bool {
+  every j in 0..moves.size {
+    every i in 0..j { moves[i].letter < moves[j].letter }
+  }
+}
 
 // Describes a set of spellings a letter at a time, so that an automaton can be built for it. A
 // place stands for all that's known after some letters. Spellings that reach equal places share a
@@ -12,9 +21,8 @@ pub trait Walk {
   type Place: Key + Copy + Owned
   start(self) -> Self.Place
   is_end(self, place: Self.Place) -> Bool
-
-  // There's at most one move for a letter, and they're in order of their letters.
   moves(self, place: Self.Place) -> List<Move<Self.Place>>
+    claim is_deterministic(result)
 }
 
 pub data State { is_end: Bool, edges: List<Move<Size>> }
@@ -24,6 +32,48 @@ pub type Automaton { pub readonly states: List<State> }
   where states.size > 0 and every id, state in states {
     every edge in state.edges { id < edge.to < states.size }
   }
+  claim every state in @states { is_deterministic(state.edges) }
+
+// True if `word` leads from state `id` to an end.
+spec fn Automaton.accepts_from(self, id: Int, word: [Char]) -> Bool {
+  decreases word.size
+
+  state = @states.get(id) else return false
+  if word.size == 0 { return state.is_end }
+  any edge in state.edges { edge.letter == word[0] and @accepts_from(edge.to, word[1..]) }
+}
+
+pub spec fn Automaton.accepts(self, word: [Char]) -> Bool { @accepts_from(0, word) }
+
+// Lists the ways to finish from state `id`, by stopping there or by one of its first `branches`
+// edges.
+spec fn Automaton.endings_by(self, id: Int, branches: Int) -> [List<Char>] {
+  decreases (@states.size - id, branches)
+
+  state = @states.get(id) else return []
+  edge = state.edges.get(branches - 1) else return if state.is_end { [[]] } else { [] }
+  @endings_by(id, branches - 1)
+    + @endings_by(edge.to, @states[edge.to].edges.size).map(ending => [edge.letter] + ending)
+}
+
+spec fn Automaton.endings(self, id: Int) -> [List<Char>] {
+  state = @states.get(id) else return []
+  @endings_by(id, state.edges.size)
+}
+
+// The list that the program never makes. `lists_each_once` says what's in it.
+pub spec fn Automaton.spellings(self) -> [List<Char>] { @endings(0) }
+
+pub proof fn lists_each_once(automaton: Automaton) {
+  claim every word: List<Char> { automaton.spellings().has(word) == automaton.accepts(word) }
+  claim automaton.spellings().all_distinct(word => word)
+
+  prove every word: List<Char> { automaton.spellings().has(word) == automaton.accepts(word) } by {
+    endings_are_accepted(automaton, 0, automaton.states[0].edges.size, word)
+  }
+
+  endings_are_distinct(automaton, 0, automaton.states[0].edges.size)
+}
 
 // Gives each distinct place a number, in the order that they're met.
 type Numbering<P: Key + Copy + Owned> { places: List<P>, numbers: Map<P, Size> }
@@ -41,11 +91,15 @@ pub fn build<W: Walk>(walk: W) -> Automaton {
   var numbering = Numbering<W.Place> { places: [], numbers: Map() }, states = List<State>()
   _ = numbering.number_of(walk.start())
   while states.size < numbering.places.size {
+    invariant every state in states { is_deterministic(state.edges) }
+
     place = numbering.places[states.size]
     is_end = walk.is_end(place)
     moves = walk.moves(place)
     var edges = List<Move<Size>>()
-    for move in moves {
+    for at, move in moves {
+      invariant edges.size == at and every i in 0..at { edges[i].letter == moves[i].letter }
+
       edges.push(Move { letter: move.letter, to: numbering.number_of(move.to) })
     }
 
@@ -62,10 +116,21 @@ pub fn State.after(self, letter: Char) -> Size? {
 
 // Returns, for each state, the number of ways to finish a spelling from it.
 fn Automaton.counts(self) -> List<Nat> {
+  claim result.size == @states.size
+  claim every id, count in result { count.value() == @endings(id).size }
+
   var counts = List.filled(@states.size, Nat.zero())
   for id in reverse 0..@states.size {
+    invariant counts.size == @states.size
+    invariant every done in id..@states.size { counts[done].value() == @endings(done).size }
+
     var count = Nat.from_u64(if @states[id].is_end { 1 } else { 0 })
-    for edge in @states[id].edges { count = count.add(counts[edge.to]) }
+    for branch, edge in @states[id].edges {
+      invariant count.value() == @endings_by(id, branch).size
+
+      count = count.add(counts[edge.to])
+    }
+
     counts[id] = count
   }
 
@@ -73,12 +138,26 @@ fn Automaton.counts(self) -> List<Nat> {
 }
 
 // Returns the number of spellings.
-pub fn Automaton.count(self) -> Nat { @counts()[0] }
+pub fn Automaton.count(self) -> Nat {
+  claim result.value() == @spellings().size
+
+  @counts()[0]
+}
 
 // Returns the spelling that has `rank` others before it, by skipping whole branches.
 fn Automaton.spelling_at(self, counts: [Nat], rank: Nat) -> List<Char> {
+  proved require counts.size == @states.size
+  proved require every id, count in counts { count.value() == @endings(id).size }
+  proved require rank.value() < @spellings().size
+  claim result == @spellings()[rank.value()]
+
   var letters = List<Char>(), id: Size = 0, to_skip = copy rank
   loop {
+    invariant id < @states.size and to_skip.value() < @endings(id).size
+    invariant @spellings()[rank.value()] == letters + @endings(id)[to_skip.value()]
+
+    spec within = to_skip.value()
+    proof endings_start_with(self, id, 0, @states[id].edges.size)
     state = @states[id]
     if state.is_end {
       to_skip = to_skip.checked_sub(Nat.from_u64(1)) else return letters
@@ -86,10 +165,14 @@ fn Automaton.spelling_at(self, counts: [Nat], rank: Nat) -> List<Char> {
 
     var branch = 0
     while to_skip.checked_sub(counts[state.edges[branch].to]) is some(rest) {
+      invariant 0 <= branch <= state.edges.size
+      invariant within == @endings_by(id, branch).size + to_skip.value()
+
       to_skip = rest
       branch += 1
     }
 
+    proof endings_start_with(self, id, branch + 1, state.edges.size)
     letters.push(state.edges[branch].letter)
     id = state.edges[branch].to
   }
@@ -97,9 +180,14 @@ fn Automaton.spelling_at(self, counts: [Nat], rank: Nat) -> List<Char> {
 
 // Returns the first `wanted` spellings in order of their code points, or all if there are fewer.
 pub fn Automaton.first(self, wanted: Int) -> List<List<Char>> {
+  require wanted >= 0
+  claim result == @spellings()[..min(wanted, @spellings().size)]
+
   counts = @counts()
   var spellings = List<List<Char>>()
   for index in 0..wanted {
+    invariant index <= @spellings().size and spellings == @spellings()[..index]
+
     rank = Nat.from_u64(u64(index))
     if rank.compare(counts[0]) >= 0 { break }
     spellings.push(@spelling_at(counts, rank))
@@ -122,7 +210,13 @@ Both is Walk {
 
   fn moves(self, place: (Size, Size)) -> List<Move<(Size, Size)>> {
     var moves = List<Move<(Size, Size)>>()
-    for edge in @left.states[place.0].edges {
+    edges = @left.states[place.0].edges
+    for at, edge in edges {
+      invariant is_deterministic(moves)
+      invariant every move in moves {
+        every later in edges[at..] { move.letter < later.letter }
+      }
+
       if @right.states[place.1].after(edge.letter) is some(to) {
         moves.push(Move { letter: edge.letter, to: (edge.to, to) })
       }
