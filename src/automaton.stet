@@ -19,10 +19,24 @@ pub spec fn is_deterministic<P>(moves: [Move<P>]) -> Bool {
 // state, so a place has to fix how many letters came before it.
 pub trait Walk {
   type Place: Key + Copy + Owned
+
+  // True if `word` is in the set, and if `word` would finish a spelling from `place`.
+  spec spells(self, word: [Char]) -> Bool
+  spec finishes(self, place: Self.Place, word: [Char]) -> Bool
+
   start(self) -> Self.Place
+    claim every word: List<Char> { @finishes(result, word) == @spells(word) }
+
   is_end(self, place: Self.Place) -> Bool
+    claim result == @finishes(place, [])
+
   moves(self, place: Self.Place) -> List<Move<Self.Place>>
     claim is_deterministic(result)
+    claim every word: List<Char> {
+      word.size == 0
+        or @finishes(place, word)
+          == any move in result { move.letter == word[0] and @finishes(move.to, word[1..]) }
+    }
 }
 
 pub data State { is_end: Bool, edges: List<Move<Size>> }
@@ -77,8 +91,15 @@ pub proof fn lists_each_once(automaton: Automaton) {
 
 // Gives each distinct place a number, in the order that they're met.
 type Numbering<P: Key + Copy + Owned> { places: List<P>, numbers: Map<P, Size> }
+  claim every place, number in @numbers {
+    number < @places.size and identical(@places[number], place)
+  }
 
 fn Numbering.number_of(edit self, place: P) -> Size {
+  claim result < @places.size and identical(@places[result], place)
+  claim (old @places).is_prefix_of(@places)
+  claim @places.size <= old @places.size + 1
+
   if @numbers.get(place) is some(number) { return number }
   number = @places.size
   @numbers[place] = number
@@ -86,31 +107,68 @@ fn Numbering.number_of(edit self, place: P) -> Size {
   number
 }
 
-// Builds breadth first, which puts the states in order of how many letters lead to them.
-pub fn build<W: Walk>(walk: W) -> Automaton {
-  var numbering = Numbering<W.Place> { places: [], numbers: Map() }, states = List<State>()
-  _ = numbering.number_of(walk.start())
-  while states.size < numbering.places.size {
-    invariant every state in states { is_deterministic(state.edges) }
+// Returns the state for a place, and numbers the places that it leads to.
+fn visit<W: Walk>(walk: W, place: W.Place, edit numbering: Numbering<W.Place>) -> State {
+  claim (old numbering.places).is_prefix_of(numbering.places)
+  claim is_deterministic(result.edges) and stands_for(walk, result, place, numbering.places)
 
-    place = numbering.places[states.size]
-    is_end = walk.is_end(place)
-    moves = walk.moves(place)
-    var edges = List<Move<Size>>()
-    for at, move in moves {
-      invariant edges.size == at and every i in 0..at { edges[i].letter == moves[i].letter }
-
-      edges.push(Move { letter: move.letter, to: numbering.number_of(move.to) })
+  moves = walk.moves(place)
+  var edges = List<Move<Size>>()
+  for at, move in moves {
+    invariant (old numbering.places).is_prefix_of(numbering.places) and edges.size == at
+    invariant every i, edge in edges {
+      edge.letter == moves[i].letter
+        and edge.to < numbering.places.size
+        and identical(numbering.places[edge.to], moves[i].to)
     }
 
-    states.push(State { is_end, edges })
+    edges.push(Move { letter: move.letter, to: numbering.number_of(move.to) })
   }
 
-  Automaton { states }
+  State { is_end: walk.is_end(place), edges }
+}
+
+// Builds breadth first, which puts the states in order of how many letters lead to them.
+pub fn build<W: Walk>(walk: W) -> Automaton {
+  claim every word: List<Char> { result.accepts(word) == walk.spells(word) }
+
+  var numbering = Numbering<W.Place> { places: [], numbers: Map() }, states = List<State>()
+  start = walk.start()
+  _ = numbering.number_of(start)
+  while states.size < numbering.places.size {
+    invariant states.size <= numbering.places.size
+    invariant numbering.places.size > 0 and identical(numbering.places[0], start)
+    invariant every state in states { is_deterministic(state.edges) }
+    invariant every id, state in states {
+      stands_for(walk, state, numbering.places[id], numbering.places)
+    }
+
+    spec before = numbering.places
+    state = visit(walk, numbering.places[states.size], edit numbering)
+    prove every id, earlier in states {
+      stands_for(walk, earlier, before[id], numbering.places)
+    } by {
+      still_stands_for(walk, earlier, before[id], before, numbering.places)
+    }
+
+    states.push(state)
+  }
+
+  built = Automaton { states }
+  prove every word: List<Char> { built.accepts(word) == walk.finishes(start, word) } by {
+    accepts_as_walked(walk, built, numbering.places, 0, word)
+  }
+
+  built
 }
 
 // Returns the state that `letter` leads to.
 pub fn State.after(self, letter: Char) -> Size? {
+  claim (result is none) == every edge in @edges { edge.letter != letter }
+  claim if result is some(to) {
+    any edge in @edges { edge.letter == letter and edge.to == to }
+  }
+
   @edges.first_where(edge => edge.letter == letter)?.to
 }
 
@@ -202,6 +260,12 @@ type Both { left: read Automaton, right: read Automaton }
 Both is Walk {
   Place = (Size, Size)
 
+  spec fn spells(self, word: [Char]) -> Bool { @left.accepts(word) and @right.accepts(word) }
+
+  spec fn finishes(self, place: (Size, Size), word: [Char]) -> Bool {
+    @left.accepts_from(place.0, word) and @right.accepts_from(place.1, word)
+  }
+
   fn start(self) -> (Size, Size) { (0, 0) }
 
   fn is_end(self, place: (Size, Size)) -> Bool {
@@ -227,4 +291,10 @@ Both is Walk {
 }
 
 // Returns the spellings that are in both.
-pub fn intersect(left: Automaton, right: Automaton) -> Automaton { build(Both { left, right }) }
+pub fn intersect(left: Automaton, right: Automaton) -> Automaton {
+  claim every word: List<Char> {
+    result.accepts(word) == (left.accepts(word) and right.accepts(word))
+  }
+
+  build(Both { left, right })
+}

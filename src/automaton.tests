@@ -4,6 +4,12 @@ type Listed { words: List<Text> }
 Listed is Walk {
   Place = (Int, List<Text>)
 
+  spec fn spells(self, word: [Char]) -> Bool { @finishes((0, @words), word) }
+
+  spec fn finishes(self, place: (Int, List<Text>), word: [Char]) -> Bool {
+    any ending in place.1 { ending.char_list() == word }
+  }
+
   fn start(self) -> (Int, List<Text>) { (0, @words) }
   fn is_end(self, place: (Int, List<Text>)) -> Bool { place.1.has("") }
 

@@ -12,10 +12,21 @@ pub fn Limits.allows(self, length: Int) -> Bool { @shortest <= length <= @longes
 
 // Substitutions are filed by their first letter, since a table for Chinese has thousands.
 pub type Table { by_first_letter: Map<Char, List<Substitution>> = Map() }
+  claim every letter, group in @by_first_letter {
+    every each in group { each.original[0] == letter }
+  }
+
+pub spec fn Table.has(self, substitution: Substitution) -> Bool {
+  @by_first_letter.get(substitution.original[0]) is some(group) and group.has(substitution)
+}
 
 pub fn Table.of(substitutions: [Substitution]) -> Table {
+  claim every each: Substitution { result.has(each) == substitutions.has(each) }
+
   var table = Table {}
-  for substitution in substitutions {
+  for at, substitution in substitutions {
+    invariant every each: Substitution { table.has(each) == substitutions[..at].has(each) }
+
     table.by_first_letter.get_or_insert(substitution.original[0], []).push_unique(substitution)
   }
 
@@ -23,6 +34,10 @@ pub fn Table.of(substitutions: [Substitution]) -> Table {
 }
 
 pub fn Table.starting_with(self, letter: Char) -> [Substitution] {
+  claim every each: Substitution {
+    result.has(each) == (@has(each) and each.original[0] == letter)
+  }
+
   if @by_first_letter.get(letter) is some(substitutions) { substitutions } else { [] }
 }
 

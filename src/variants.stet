@@ -3,8 +3,43 @@ import ./automaton { Automaton, Move, Walk }
 import ./policy { Policy, Substitution, Table }
 import ./spelling { Spelling }
 
+part proofs/variants
+
 // True if the substitution may be made at this position in the name.
+spec fn fits(substitution: Substitution, name: [Char], at: Int) -> Bool {
+  Substitution { original, replacement } = substitution
+  end = at + original.size
+  0 <= at
+    and end <= name.size
+    and name[at..end] == original
+    and (at > 0 or replacement[0] != '-')
+    and (end < name.size or replacement[replacement.size - 1] != '-')
+    and (end == name.size or not ('\u{300}' <= name[end] <= '\u{36f}'))
+}
+
+// The definition of a variant: `word` is the name from `at` on, with each letter either kept or
+// replaced as part of one substitution.
+spec fn rewrites(table: Table, name: [Char], at: Int, word: [Char]) -> Bool {
+  decreases word.size
+
+  if at < 0 or at >= name.size { return at == name.size and word.size == 0 }
+  if word.size == 0 { return false }
+  (word[0] == name[at] and rewrites(table, name, at + 1, word[1..])) or any each: Substitution {
+    table.has(each)
+      and fits(each, name, at)
+      and each.replacement.is_prefix_of(word)
+      and rewrites(table, name, at + each.original.size, word[each.replacement.size..])
+  }
+}
+
+pub spec fn is_valid_variant(policy: Policy, name: [Char], word: [Char]) -> Bool {
+  policy.limits.shortest <= word.size <= policy.limits.longest
+    and rewrites(policy.table, name, 0, word)
+}
+
 fn applies(substitution: Substitution, name: [Char], at: Size) -> Bool {
+  claim result == fits(substitution, name, at)
+
   if at > name.size or not name[at..].starts_with(substitution.original) { return false }
   replacement = substitution.replacement
   if at == 0 and replacement[0] == '-' { return false }
@@ -22,8 +57,29 @@ data Cursor { at: Size, pending: List<Char> }
 
 Cursor is Ordered
 
+// True if `word` would finish a variant from this cursor.
+spec fn Cursor.finishes(self, table: Table, name: [Char], word: [Char]) -> Bool {
+  @pending.is_prefix_of(word) and rewrites(table, name, @at, word[@pending.size..])
+}
+
 fn Cursor.moves(self, table: Table, name: [Char]) -> List<Move<Cursor>> {
+  claim every word: List<Char> {
+    word.size == 0
+      or @finishes(table, name, word) == any move in result {
+        move.letter == word[0] and move.to.finishes(table, name, word[1..])
+      }
+  }
+
   if @pending.size > 0 {
+    prove every word: List<Char> {
+      word.size == 0
+        or @finishes(table, name, word)
+          == (@pending[0] == word[0]
+            and Cursor { at: @at, pending: @pending[1..] }.finishes(table, name, word[1..]))
+    } by {
+      if word.size > 0 { prefix_by_first_letter(@pending, word) }
+    }
+
     return [Move { letter: @pending[0], to: Cursor { at: @at, pending: @pending[1..] } }]
   }
 
@@ -31,9 +87,37 @@ fn Cursor.moves(self, table: Table, name: [Char]) -> List<Move<Cursor>> {
   var moves: List<Move<Cursor>> = [
     Move { letter: name[@at], to: Cursor { at: @at + 1, pending: [] } },
   ]
-  for substitution in table.starting_with(name[@at]) {
+  substitutions = table.starting_with(name[@at])
+  for index, substitution in substitutions {
+    invariant every word: List<Char> {
+      word.size == 0
+        or (any move in moves {
+          move.letter == word[0] and move.to.finishes(table, name, word[1..])
+        })
+          == ((word[0] == name[@at] and rewrites(table, name, @at + 1, word[1..]))
+            or any each in substitutions[..index] {
+              fits(each, name, @at)
+                and each.replacement.is_prefix_of(word)
+                and rewrites(table, name, @at + each.original.size, word[each.replacement.size..])
+            })
+    }
+
     if applies(substitution, name, @at) {
       to = Cursor { at: @at + substitution.original.size, pending: substitution.replacement[1..] }
+      prove every word: List<Char> {
+        word.size == 0
+          or (substitution.replacement[0] == word[0] and to.finishes(table, name, word[1..]))
+            == (substitution.replacement.is_prefix_of(word)
+              and rewrites(
+                table,
+                name,
+                @at + substitution.original.size,
+                word[substitution.replacement.size..],
+              ))
+      } by {
+        if word.size > 0 { prefix_by_first_letter(substitution.replacement, word) }
+      }
+
       moves.push(Move { letter: substitution.replacement[0], to })
     }
   }
@@ -47,14 +131,70 @@ data Prefix { length: Size, cursors: List<Cursor> }
 
 type Variants { policy: read Policy, name: [Char] }
 
-fn sorted_once<T: Ordered + Equal + Copy + Owned>(take items: List<T>) -> List<T> {
-  items.sort()
-  items.dedup()
-  items
+// Returns the letters that the moves write, in order.
+fn letters_of(moves: [Move<Cursor>]) -> List<Char> {
+  claim every j in 0..result.size {
+    every i in 0..j { result[i] < result[j] }
+  }
+
+  claim every move in moves { result.has(move.letter) }
+
+  var letters = moves.map(move => move.letter)
+  letters.sort()
+  letters.dedup()
+  letters
+}
+
+// Returns the cursors that writing `letter` leads to, in order.
+fn cursors_after(moves: [Move<Cursor>], letter: Char) -> List<Cursor> {
+  claim every cursor in result {
+    any move in moves { move.letter == letter and move.to == cursor }
+  }
+
+  claim every move in moves { move.letter != letter or result.has(move.to) }
+
+  var cursors = moves.filter(move => move.letter == letter).map(move => move.to)
+  cursors.sort()
+  cursors.dedup()
+  cursors
+}
+
+fn Variants.all_moves(self, cursors: [Cursor]) -> List<Move<Cursor>> {
+  claim every word: List<Char> {
+    word.size == 0
+      or @any_finishes(cursors, word) == any move in result {
+        move.letter == word[0] and move.to.finishes(@policy.table, @name, word[1..])
+      }
+  }
+
+  var moves = List<Move<Cursor>>()
+  for at, cursor in cursors {
+    invariant every word: List<Char> {
+      word.size == 0
+        or @any_finishes(cursors[..at], word) == any move in moves {
+          move.letter == word[0] and move.to.finishes(@policy.table, @name, word[1..])
+        }
+    }
+
+    moves.append(cursor.moves(@policy.table, @name))
+  }
+
+  moves
+}
+
+spec fn Variants.any_finishes(self, cursors: [Cursor], word: [Char]) -> Bool {
+  any cursor in cursors { cursor.finishes(@policy.table, @name, word) }
 }
 
 Variants is Walk {
   Place = Prefix
+
+  spec fn spells(self, word: [Char]) -> Bool { is_valid_variant(@policy, @name, word) }
+
+  spec fn finishes(self, place: Prefix, word: [Char]) -> Bool {
+    @policy.limits.shortest <= place.length + word.size <= @policy.limits.longest
+      and @any_finishes(place.cursors, word)
+  }
 
   fn start(self) -> Prefix {
     Prefix { length: 0, cursors: [Cursor { at: 0, pending: [] }] }
@@ -67,14 +207,18 @@ Variants is Walk {
 
   fn moves(self, place: Prefix) -> List<Move<Prefix>> {
     if place.length >= @policy.limits.longest { return [] }
-    moves = place.cursors.flat_map(cursor => cursor.moves(@policy.table, @name))
-    sorted_once(moves.map(move => move.letter)).map(letter => {
-      cursors = sorted_once(moves.filter(move => move.letter == letter).map(move => move.to))
-      Move { letter, to: Prefix { length: place.length + 1, cursors } }
+    moves = @all_moves(place.cursors)
+    letters_of(moves).map(letter => {
+      Move {
+        letter,
+        to: Prefix { length: place.length + 1, cursors: cursors_after(moves, letter) },
+      }
     })
   }
 }
 
 pub fn bundle(policy: Policy, name: Spelling) -> Automaton {
+  claim every word: List<Char> { result.accepts(word) == is_valid_variant(policy, name, word) }
+
   automaton.build(Variants { policy, name })
 }

@@ -1,4 +1,4 @@
-// Lemmas about the list of an automaton's spellings.
+// Lemmas about building an automaton, and about the list of its spellings.
 part of automaton
 
 proof fn endings_start_with(automaton: Automaton, id: Int, fewer: Int, more: Int) {
@@ -57,4 +57,49 @@ proof fn endings_are_distinct(automaton: Automaton, id: Int, branches: Int) {
   }
 
   prove every ending in automaton.endings(edge.to) { ([edge.letter] + ending)[1..] == ending }
+}
+
+// True if the state's edges do what the walk does at `place`, where state n stands for `places[n]`.
+spec fn stands_for<W: Walk>(walk: W, state: State, place: W.Place, places: [W.Place]) -> Bool {
+  state.is_end == walk.finishes(place, [])
+    and (every edge in state.edges { edge.to < places.size })
+    and every word: List<Char> {
+      word.size == 0
+        or walk.finishes(place, word) == any edge in state.edges {
+          edge.letter == word[0] and walk.finishes(places[edge.to], word[1..])
+        }
+    }
+}
+
+proof fn still_stands_for<W: Walk>(
+  walk: W,
+  state: State,
+  place: W.Place,
+  fewer: [W.Place],
+  more: [W.Place],
+) {
+  require stands_for(walk, state, place, fewer) and fewer.is_prefix_of(more)
+  claim stands_for(walk, state, place, more)
+}
+
+proof fn accepts_as_walked<W: Walk>(
+  walk: W,
+  automaton: Automaton,
+  places: [W.Place],
+  id: Int,
+  word: [Char],
+) {
+  require places.size == automaton.states.size and 0 <= id < places.size and word.size <= 1 << 48
+  require every each, state in automaton.states { stands_for(walk, state, places[each], places) }
+  decreases word.size
+  claim automaton.accepts_from(id, word) == walk.finishes(places[id], word)
+
+  prove stands_for(walk, automaton.states[id], places[id], places)
+
+  if word.size == 0 { return }
+  prove every edge in automaton.states[id].edges {
+    automaton.accepts_from(edge.to, word[1..]) == walk.finishes(places[edge.to], word[1..])
+  } by {
+    accepts_as_walked(walk, automaton, places, edge.to, word[1..])
+  }
 }
