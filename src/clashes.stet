@@ -5,13 +5,28 @@ import ./automaton { Automaton }
 import ./index { Index }
 import ./policy { Policy }
 import ./register { Registration }
-import ./variants
+import ./variants { is_valid_variant }
 
 // How many of a clash's spellings to show. A clash always shows one.
 pub type ShowCount = Int where 1 <= it
 
 // Two owners' names that share `count` valid spellings, of which `shown` has the first few.
 pub data Clash { first: Registration, second: Registration, count: Nat, shown: List<List<Char>> }
+
+spec fn is_shared(policy: Policy, first: Registration, second: Registration, word: [Char]) -> Bool {
+  is_valid_variant(policy, first.name, word) and is_valid_variant(policy, second.name, word)
+}
+
+spec fn are_rivals(policy: Policy, first: Registration, second: Registration) -> Bool {
+  first.owner != second.owner and any word: List<Char> { is_shared(policy, first, second, word) }
+}
+
+// True if the clash is between two owners, and shows spellings that both of them claim.
+spec fn Clash.is_real(self, policy: Policy) -> Bool {
+  @first.owner != @second.owner
+    and @shown.size > 0
+    and every word in @shown { is_shared(policy, @first, @second, word) }
+}
 
 // `first_bundle` is the bundle of `first`'s name, which callers compare with many others.
 fn clash_between(
@@ -21,9 +36,28 @@ fn clash_between(
   second: Registration,
   show: ShowCount,
 ) -> Clash? {
+  proved require every word: List<Char> {
+    first_bundle.accepts(word) == is_valid_variant(policy, first.name, word)
+  }
+
+  claim (result is not none) == are_rivals(policy, first, second)
+  claim if result is some(clash) {
+    clash.first == first and clash.second == second and clash.is_real(policy)
+  }
+
+  claim if result is some(clash) {
+    clash.count.value()
+      == automaton.intersect(first_bundle, variants.bundle(policy, second.name)).spellings().size
+  }
+
   if first.owner == second.owner { return none }
   shared = automaton.intersect(first_bundle, variants.bundle(policy, second.name))
   shown = shared.first(show)
+  proof automaton.lists_each_once(shared)
+  prove every word in shown {
+    shared.spellings().has(word) and is_shared(policy, first, second, word)
+  }
+
   if shown.is_empty() { return none }
   Clash { first, second, count: shared.count(), shown }
 }
@@ -37,6 +71,25 @@ pub fn judge(
   application: Registration,
   show: ShowCount,
 ) -> Verdict {
+  claim (result is :bad_length)
+    == not (policy.limits.shortest <= application.name.size <= policy.limits.longest)
+  claim if result is :allowed {
+    every other in registrations { not are_rivals(policy, application, other) }
+  }
+
+  // Nobody is blocked without being shown a valid spelling that another owner's name claims too.
+  claim if result is :blocked(found) {
+    found.size > 0 and every clash in found {
+      clash.first == application and registrations.has(clash.second) and clash.is_real(policy)
+    }
+  }
+
+  claim if result is :blocked(found) {
+    every other in registrations {
+      not are_rivals(policy, application, other) or any clash in found { clash.second == other }
+    }
+  }
+
   if not policy.limits.allows(application.name.size) { return :bad_length }
   bundle = variants.bundle(policy, application.name)
   outcomes =
@@ -47,6 +100,10 @@ pub fn judge(
 
 // Returns every clash among the registered names, in the register's order.
 pub fn among(policy: Policy, registrations: [Registration], show: ShowCount) -> List<Clash> {
+  claim every clash in result {
+    registrations.has(clash.first) and registrations.has(clash.second) and clash.is_real(policy)
+  }
+
   names = Index(policy.table, registrations)
   found = parallel.filled_by(registrations.size, position => {
     first = registrations[position]
