@@ -222,3 +222,29 @@ pub fn bundle(policy: Policy, name: Spelling) -> Automaton {
 
   automaton.build(Variants { policy, name })
 }
+
+// An owner can't be left without the very name that was registered.
+pub proof fn name_is_in_its_bundle(policy: Policy, name: Spelling) {
+  require policy.limits.allows(name.size)
+  claim is_valid_variant(policy, name, name)
+
+  rest_rewrites_to_itself(policy.table, name, 0)
+}
+
+// Nobody is blocked by a spelling that the DNS would refuse for its hyphens.
+pub proof fn no_hyphen_at_edge(policy: Policy, name: Spelling, word: [Char]) {
+  require name[0] != '-' and name[name.size - 1] != '-' and is_valid_variant(policy, name, word)
+  claim word[0] != '-' and word[word.size - 1] != '-'
+
+  ends_without_hyphen(policy.table, name, 0, word)
+}
+
+// An owner can't lose a spelling because the table grew.
+pub proof fn adding_loses_nothing(current: Policy, proposed: Policy, name: Spelling, word: [Char]) {
+  require proposed.limits == current.limits
+  require every each: Substitution { not current.table.has(each) or proposed.table.has(each) }
+  require is_valid_variant(current, name, word)
+  claim is_valid_variant(proposed, name, word)
+
+  still_rewrites(current.table, proposed.table, name, 0, word)
+}
