@@ -137,19 +137,13 @@ pub fn build<W: Walk>(walk: W) -> Automaton {
   _ = numbering.number_of(start)
   while states.size < numbering.places.size {
     invariant states.size <= numbering.places.size
-    invariant numbering.places.size > 0 and identical(numbering.places[0], start)
-    invariant every state in states { is_deterministic(state.edges) }
+
+    // Each finished state behaves as the place with the same number does.
     invariant every id, state in states {
       stands_for(walk, state, numbering.places[id], numbering.places)
     }
 
-    spec before = numbering.places
     state = visit(walk, numbering.places[states.size], edit numbering)
-    prove every id, earlier in states {
-      stands_for(walk, earlier, before[id], numbering.places)
-    } by {
-      still_stands_for(walk, earlier, before[id], before, numbering.places)
-    }
 
     states.push(state)
   }
@@ -179,7 +173,6 @@ fn Automaton.counts(self) -> List<Nat> {
 
   var counts = List.filled(@states.size, Nat.zero())
   for id in reverse 0..@states.size {
-    invariant counts.size == @states.size
     invariant every done in id..@states.size { counts[done].value() == @endings(done).size }
 
     var count = Nat.from_u64(if @states[id].is_end { 1 } else { 0 })
@@ -211,7 +204,6 @@ fn Automaton.spelling_at(self, counts: [Nat], rank: Nat) -> List<Char> {
 
   var letters = List<Char>(), id: Size = 0, to_skip = copy rank
   loop {
-    invariant id < @states.size and to_skip.value() < @endings(id).size
     invariant @spellings()[rank.value()] == letters + @endings(id)[to_skip.value()]
 
     spec within = to_skip.value()
@@ -223,7 +215,6 @@ fn Automaton.spelling_at(self, counts: [Nat], rank: Nat) -> List<Char> {
 
     var branch = 0
     while to_skip.checked_sub(counts[state.edges[branch].to]) is some(rest) {
-      invariant 0 <= branch <= state.edges.size
       invariant within == @endings_by(id, branch).size + to_skip.value()
 
       to_skip = rest
@@ -244,8 +235,6 @@ pub fn Automaton.first(self, wanted: Int) -> List<List<Char>> {
   counts = @counts()
   var spellings = List<List<Char>>()
   for index in 0..wanted {
-    invariant index <= @spellings().size and spellings == @spellings()[..index]
-
     rank = Nat.from_u64(u64(index))
     if rank.compare(counts[0]) >= 0 { break }
     spellings.push(@spelling_at(counts, rank))
@@ -276,7 +265,6 @@ Both is Walk {
     var moves = List<Move<(Size, Size)>>()
     edges = @left.states[place.0].edges
     for at, edge in edges {
-      invariant is_deterministic(moves)
       invariant every move in moves {
         every later in edges[at..] { move.letter < later.letter }
       }

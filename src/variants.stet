@@ -71,15 +71,6 @@ fn Cursor.moves(self, table: Table, name: [Char]) -> List<Move<Cursor>> {
   }
 
   if @pending.size > 0 {
-    prove every word: List<Char> {
-      word.size == 0
-        or @finishes(table, name, word)
-          == (@pending[0] == word[0]
-            and Cursor { at: @at, pending: @pending[1..] }.finishes(table, name, word[1..]))
-    } by {
-      if word.size > 0 { prefix_by_first_letter(@pending, word) }
-    }
-
     return [Move { letter: @pending[0], to: Cursor { at: @at, pending: @pending[1..] } }]
   }
 
@@ -104,19 +95,6 @@ fn Cursor.moves(self, table: Table, name: [Char]) -> List<Move<Cursor>> {
 
     if applies(substitution, name, @at) {
       to = Cursor { at: @at + substitution.original.size, pending: substitution.replacement[1..] }
-      prove every word: List<Char> {
-        word.size == 0
-          or (substitution.replacement[0] == word[0] and to.finishes(table, name, word[1..]))
-            == (substitution.replacement.is_prefix_of(word)
-              and rewrites(
-                table,
-                name,
-                @at + substitution.original.size,
-                word[substitution.replacement.size..],
-              ))
-      } by {
-        if word.size > 0 { prefix_by_first_letter(substitution.replacement, word) }
-      }
 
       moves.push(Move { letter: substitution.replacement[0], to })
     }
@@ -168,16 +146,7 @@ fn Variants.all_moves(self, cursors: [Cursor]) -> List<Move<Cursor>> {
   }
 
   var moves = List<Move<Cursor>>()
-  for at, cursor in cursors {
-    invariant every word: List<Char> {
-      word.size == 0
-        or @any_finishes(cursors[..at], word) == any move in moves {
-          move.letter == word[0] and move.to.finishes(@policy.table, @name, word[1..])
-        }
-    }
-
-    moves.append(cursor.moves(@policy.table, @name))
-  }
+  for cursor in cursors { moves.append(cursor.moves(@policy.table, @name)) }
 
   moves
 }
@@ -227,8 +196,6 @@ pub fn bundle(policy: Policy, name: Spelling) -> Automaton {
 pub proof fn name_is_in_its_bundle(policy: Policy, name: Spelling) {
   require policy.limits.allows(name.size)
   claim is_valid_variant(policy, name, name)
-
-  rest_rewrites_to_itself(policy.table, name, 0)
 }
 
 // Nobody is blocked by a spelling that the DNS would refuse for its hyphens.

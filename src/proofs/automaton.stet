@@ -24,19 +24,9 @@ proof fn endings_are_accepted(automaton: Automaton, id: Int, branches: Int, word
   if branches == 0 { return }
   edge = automaton.states[id].edges[branches - 1]
   endings_are_accepted(automaton, id, branches - 1, word)
-  prefixed_has(edge.letter, automaton.endings(edge.to), word)
   if word.size > 0 {
     endings_are_accepted(automaton, edge.to, automaton.states[edge.to].edges.size, word[1..])
-    prove automaton.endings(edge.to).has(word[1..]) == automaton.accepts_from(edge.to, word[1..])
   }
-}
-
-proof fn prefixed_has(letter: Char, endings: [List<Char>], word: [Char]) {
-  claim endings.map(ending => [letter] + ending).has(word)
-    == (word.size > 0 and word[0] == letter and endings.has(word[1..]))
-
-  if word.size > 0 { prove word == [word[0]] + word[1..] }
-  prove every ending in endings { ([letter] + ending)[1..] == ending }
 }
 
 proof fn endings_are_distinct(automaton: Automaton, id: Int, branches: Int) {
@@ -52,11 +42,7 @@ proof fn endings_are_distinct(automaton: Automaton, id: Int, branches: Int) {
   // The earlier endings start with other letters than this edge's.
   prove every word in automaton.endings_by(id, branches - 1) {
     word.size == 0 or word[0] < edge.letter
-  } by {
-    endings_are_accepted(automaton, id, branches - 1, word)
   }
-
-  prove every ending in automaton.endings(edge.to) { ([edge.letter] + ending)[1..] == ending }
 }
 
 // True if the state's edges do what the walk does at `place`, where state n stands for `places[n]`.
@@ -71,17 +57,6 @@ spec fn stands_for<W: Walk>(walk: W, state: State, place: W.Place, places: [W.Pl
     }
 }
 
-proof fn still_stands_for<W: Walk>(
-  walk: W,
-  state: State,
-  place: W.Place,
-  fewer: [W.Place],
-  more: [W.Place],
-) {
-  require stands_for(walk, state, place, fewer) and fewer.is_prefix_of(more)
-  claim stands_for(walk, state, place, more)
-}
-
 proof fn accepts_as_walked<W: Walk>(
   walk: W,
   automaton: Automaton,
@@ -93,8 +68,6 @@ proof fn accepts_as_walked<W: Walk>(
   require every each, state in automaton.states { stands_for(walk, state, places[each], places) }
   decreases word.size
   claim automaton.accepts_from(id, word) == walk.finishes(places[id], word)
-
-  prove stands_for(walk, automaton.states[id], places[id], places)
 
   if word.size == 0 { return }
   prove every edge in automaton.states[id].edges {

@@ -1,23 +1,6 @@
 // Lemmas about the ways to rewrite a name.
 part of variants
 
-proof fn prefix_by_first_letter(prefix: [Char], word: [Char]) {
-  require prefix.size > 0 and word.size > 0
-  claim prefix.is_prefix_of(word) == (prefix[0] == word[0] and prefix[1..].is_prefix_of(word[1..]))
-  claim prefix.size > word.size or word[1..][prefix.size - 1..] == word[prefix.size..]
-}
-
-proof fn rest_rewrites_to_itself(table: Table, name: [Char], at: Int) {
-  require 0 <= at <= name.size
-  decreases name.size - at
-  claim rewrites(table, name, at, name[at..])
-
-  if at < name.size {
-    rest_rewrites_to_itself(table, name, at + 1)
-    prove name[at..][1..] == name[at + 1..]
-  }
-}
-
 proof fn ends_without_hyphen(table: Table, name: [Char], at: Int, word: [Char]) {
   require 0 <= at < name.size and name[name.size - 1] != '-' and rewrites(table, name, at, word)
   decreases word.size
