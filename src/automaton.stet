@@ -20,8 +20,10 @@ pub spec fn is_deterministic<P>(moves: [Move<P>]) -> Bool {
 pub trait Walk {
   type Place: Key + Copy + Owned
 
-  // True if `word` is in the set, and if `word` would finish a spelling from `place`.
+  // True if `word` is in the set.
   spec spells(self, word: [Char]) -> Bool
+
+  // True if `word` would finish a spelling from `place`.
   spec finishes(self, place: Self.Place, word: [Char]) -> Bool
 
   start(self) -> Self.Place
@@ -144,7 +146,6 @@ pub fn build<W: Walk>(walk: W) -> Automaton {
     }
 
     state = visit(walk, numbering.places[states.size], edit numbering)
-
     states.push(state)
   }
 

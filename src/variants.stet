@@ -62,12 +62,16 @@ spec fn Cursor.finishes(self, table: Table, name: [Char], word: [Char]) -> Bool 
   @pending.is_prefix_of(word) and rewrites(table, name, @at, word[@pending.size..])
 }
 
+// True if one of the moves writes the first letter of `word`, and the rest would finish a variant.
+spec fn any_move_finishes(moves: [Move<Cursor>], table: Table, name: [Char], word: [Char]) -> Bool {
+  word.size > 0 and any move in moves {
+    move.letter == word[0] and move.to.finishes(table, name, word[1..])
+  }
+}
+
 fn Cursor.moves(self, table: Table, name: [Char]) -> List<Move<Cursor>> {
   claim every word: List<Char> {
-    word.size == 0
-      or @finishes(table, name, word) == any move in result {
-        move.letter == word[0] and move.to.finishes(table, name, word[1..])
-      }
+    word.size == 0 or @finishes(table, name, word) == any_move_finishes(result, table, name, word)
   }
 
   if @pending.size > 0 {
@@ -82,9 +86,7 @@ fn Cursor.moves(self, table: Table, name: [Char]) -> List<Move<Cursor>> {
   for index, substitution in substitutions {
     invariant every word: List<Char> {
       word.size == 0
-        or (any move in moves {
-          move.letter == word[0] and move.to.finishes(table, name, word[1..])
-        })
+        or any_move_finishes(moves, table, name, word)
           == ((word[0] == name[@at] and rewrites(table, name, @at + 1, word[1..]))
             or any each in substitutions[..index] {
               fits(each, name, @at)
@@ -95,7 +97,6 @@ fn Cursor.moves(self, table: Table, name: [Char]) -> List<Move<Cursor>> {
 
     if applies(substitution, name, @at) {
       to = Cursor { at: @at + substitution.original.size, pending: substitution.replacement[1..] }
-
       moves.push(Move { letter: substitution.replacement[0], to })
     }
   }
@@ -140,14 +141,11 @@ fn cursors_after(moves: [Move<Cursor>], letter: Char) -> List<Cursor> {
 fn Variants.all_moves(self, cursors: [Cursor]) -> List<Move<Cursor>> {
   claim every word: List<Char> {
     word.size == 0
-      or @any_finishes(cursors, word) == any move in result {
-        move.letter == word[0] and move.to.finishes(@policy.table, @name, word[1..])
-      }
+      or @any_finishes(cursors, word) == any_move_finishes(result, @policy.table, @name, word)
   }
 
   var moves = List<Move<Cursor>>()
   for cursor in cursors { moves.append(cursor.moves(@policy.table, @name)) }
-
   moves
 }
 
@@ -178,10 +176,8 @@ Variants is Walk {
     if place.length >= @policy.limits.longest { return [] }
     moves = @all_moves(place.cursors)
     letters_of(moves).map(letter => {
-      Move {
-        letter,
-        to: Prefix { length: place.length + 1, cursors: cursors_after(moves, letter) },
-      }
+      to = Prefix { length: place.length + 1, cursors: cursors_after(moves, letter) }
+      Move { letter, to }
     })
   }
 }
