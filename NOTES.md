@@ -23,3 +23,19 @@ SPEC.md leaves these open. Each has the answer that the program gives today.
    name, and that spelling is shown.
 5. No clash between two owners is missed.
 6. Counts are exact however large they are, and come without listing the spellings.
+
+## Other rules
+- Names and substitutions are read in lower case and in Unicode's NFKC form. They may have letters,
+  digits, marks, hyphens and a few signs such as Catalan's `·`. A dot or the `xn--` form is refused.
+- Neither side of a substitution may be empty, or start with a bare accent.
+- An accent from U+0300 to U+036F that has no joined form stays with its letter, so `ẹ = e` doesn't
+  apply to `ẹ́`, though `ẹ́ = é` does. The marks of other scripts are letters in their own right,
+  and a variant isn't normalized again after a substitution.
+- Owners are the same if they're spelled the same, apart from spacing and how accents were typed.
+  Case matters.
+- A name that's listed twice with one owner counts once. With two owners, it clashes like any other.
+- A registered name outside the length limits is accepted, and holds just its valid variants. An
+  application outside them is refused for its length, and isn't checked for clashes.
+- A name that the applicant holds already is judged like any other application.
+- Reports follow the order of the names file. Shared spellings are in order of their code points.
+- A mistake in a file stops the run, and no report is printed.
