@@ -1,5 +1,6 @@
 import ./model
 import ./register
+import ./samples
 
 const show_all = Int.max_value()
 
@@ -32,15 +33,11 @@ test "a registered name that's now too long still holds its valid variants" {
   expect blocking("max-length 3\nä = ae", "baer Ann", "bär") == ["bär"]
 }
 
-test "a verdict is the model's" (
-  world: model.World,
-  entries: List<model.Entry>,
-  applicant: model.Entry,
-) {
-  application = Registration.parse(applicant.name(), applicant.owner.name)
+fn expect_models_verdict(world: model.World, entries: [model.Entry], applicant: model.Entry) {
+  application = Registration.parse(applicant.name, applicant.owner)
   registrations = register.parse(model.names_file(entries))
   expected = Set.of(entries).keys().filter_map(entry => world.clash(applicant, entry))
-  is_valid = world.allows_length(applicant.name())
+  is_valid = world.allows_length(applicant.name)
   match judge(policy.parse(world.policy_file()), registrations, application, show_all) {
     :bad_length => expect not is_valid
     :allowed => expect is_valid and expected.is_empty()
@@ -51,18 +48,41 @@ test "a verdict is the model's" (
   }
 }
 
+test "a verdict is the model's" (
+  small: samples.SmallWorld,
+  entries: List<samples.SmallEntry>,
+  applicant: samples.SmallEntry,
+) {
+  expect_models_verdict(small.world(), entries.map(each => each.entry()), applicant.entry())
+}
+
+test "a verdict is the model's in a wide world" (seed: u64) {
+  sample = samples.wide(seed)
+  expect_models_verdict(sample.world, sample.entries[1..], sample.entries[0])
+}
+
 fn clashes_in(world: model.World, entries: [model.Entry]) -> List<model.Clash> {
   registrations = register.parse(model.names_file(entries))
   among(policy.parse(world.policy_file()), registrations, show_all).map(clash => as_model(clash))
 }
 
-test "a register's clashes are the model's" (world: model.World, entries: List<model.Entry>) {
+test "a register's clashes are the model's" (
+  small: samples.SmallWorld,
+  small_entries: List<samples.SmallEntry>,
+) {
+  (world, entries) = (small.world(), small_entries.map(each => each.entry()))
   expect clashes_in(world, entries) == world.clashes(entries)
 }
 
-test "no clash is missed when every short name is taken" (world: model.World) {
+test "a register's clashes are the model's in a wide world" (seed: u64) {
   set_time_limit(120s)
-  entries = model.crowded_register()
+  sample = samples.wide(seed)
+  expect clashes_in(sample.world, sample.entries) == sample.world.clashes(sample.entries)
+}
+
+test "no clash is missed when every short name is taken" (small: samples.SmallWorld) {
+  set_time_limit(120s)
+  (world, entries) = (small.world(), samples.crowded_register())
   expect clashes_in(world, entries) == world.clashes(entries)
 }
 

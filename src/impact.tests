@@ -1,14 +1,12 @@
 import ./model
 import ./register
+import ./samples
 
-test "an impact is the difference between two runs of the model" (
-  proposed: model.World,
-  entries: List<model.Entry>,
-) {
-  added = proposed.rules.first() else return
-  current = model.World { ..proposed, rules: proposed.rules[1..] }
+// Tries adding the first `added` lines of the proposed table to the others.
+fn expect_models_impact(proposed: model.World, added: Size, entries: [model.Entry]) {
+  current = model.World { ..proposed, rules: proposed.rules[added..] }
   impact = of_adding(
-    policy.parse_substitutions(added.line()),
+    proposed.rules[..added].flat_map(rule => policy.parse_substitutions(rule.line())),
     policy.parse(current.policy_file()),
     register.parse(model.names_file(entries)),
     1,
@@ -16,7 +14,7 @@ test "an impact is the difference between two runs of the model" (
 
   var grown = List<Text>()
   for entry in Set.of(entries) {
-    (before, after) = (current.bundle(entry.name()).size, proposed.bundle(entry.name()).size)
+    (before, after) = (current.bundle(entry.name).size, proposed.bundle(entry.name).size)
     expect before <= after
     if before < after { grown.push("{entry.label()} {before} {after}") }
   }
@@ -38,3 +36,17 @@ test "an impact is the difference between two runs of the model" (
 }
 
 fn summary(clash: Clash) -> Text { "{clash.first} {clash.second} {clash.count}" }
+
+test "an impact is the difference between two runs of the model" (
+  small: samples.SmallWorld,
+  entries: List<samples.SmallEntry>,
+) {
+  if small.rules.is_empty() { return }
+  expect_models_impact(small.world(), 1, entries.map(each => each.entry()))
+}
+
+test "the impact of several lines is the model's in a wide world" (seed: u64) {
+  set_time_limit(120s)
+  sample = samples.wide(seed)
+  expect_models_impact(sample.world, sample.world.rules.size.ceil_div(3), sample.entries)
+}

@@ -1,4 +1,5 @@
 import ./model
+import ./samples
 
 fn size(rules: Str, name: Str, limits: Str = "max-length 63") -> Text {
   bundle(policy.parse("{limits}\n{rules}"), spelling.parse_name(name)).count().decimal()
@@ -49,10 +50,18 @@ test "a count can be too large for 128 bits" {
     == "108420217248550443400745280086994171142578125"
 }
 
-test "a bundle has just the model's spellings" (world: model.World, letters: model.Name) {
-  name = model.spell(letters)
+fn expect_models_bundle(world: model.World, name: Str) {
   expected = world.bundle(name)
   expect size(world.policy_file(), name, "") == "{expected.size}"
   found = bundle(policy.parse(world.policy_file()), name.char_list()).first(expected.size + 1)
   expect found.map(variant => Text.from_chars(variant)) == expected
+}
+
+test "a bundle has just the model's spellings" (small: samples.SmallWorld, letters: samples.Name) {
+  expect_models_bundle(small.world(), samples.spell(letters))
+}
+
+test "a bundle is the model's in a wide world" (seed: u64) {
+  sample = samples.wide(seed)
+  for entry in sample.entries.first_items(4) { expect_models_bundle(sample.world, entry.name) }
 }
