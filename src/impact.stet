@@ -3,9 +3,10 @@
 import big { Nat }
 import parallel
 import ./clashes { Clash, ShowCount }
-import ./policy { Policy, Substitution, Table }
+import ./policy { Policy, Substitution }
 import ./register { Registration }
-import ./variants
+import ./spelling { Spelling }
+import ./variants { is_valid_variant }
 
 pub data Growth { registration: Registration, before: Nat, after: Nat }
 
@@ -13,6 +14,21 @@ pub data Growth { registration: Registration, before: Nat, after: Nat }
 pub data WiderClash { clash: Clash, before: Nat }
 
 pub data Impact { grown: List<Growth>, new_clashes: List<Clash>, wider_clashes: List<WiderClash> }
+
+// No name loses a spelling under the policy that `of_adding` tries out.
+pub proof fn proposal_loses_nothing(
+  current: Policy,
+  added: [Substitution],
+  name: Spelling,
+  word: [Char],
+) {
+  require is_valid_variant(current, name, word)
+  claim if current.with_added(added) returns proposed { is_valid_variant(proposed, name, word) }
+
+  if current.with_added(added) returns proposed {
+    variants.adding_loses_nothing(current, proposed, name, word)
+  }
+}
 
 fn growth(current: Policy, proposed: Policy, registration: Registration) -> Growth? {
   before = variants.bundle(current, registration.name).count()
@@ -26,7 +42,7 @@ pub fn of_adding(
   registrations: [Registration],
   show: ShowCount,
 ) -> Impact {
-  proposed = Policy { table: Table.of(current.table.all() + added), limits: current.limits }
+  proposed = current.with_added(added)
   grown =
     parallel.map(registrations, each => growth(current, proposed, each)).filter_map(each => each)
 

@@ -41,9 +41,22 @@ pub fn Table.starting_with(self, letter: Char) -> [Substitution] {
   if @by_first_letter.get(letter) is some(substitutions) { substitutions } else { [] }
 }
 
-pub fn Table.all(self) -> List<Substitution> { @by_first_letter.values().flat_map(group => group) }
+pub fn Table.all(self) -> List<Substitution> {
+  claim every each: Substitution { result.has(each) == @has(each) }
+
+  @by_first_letter.values().flat_map(group => group)
+}
 
 pub data Policy { table: Table, limits: Limits }
+
+pub fn Policy.with_added(self, added: [Substitution]) -> Policy {
+  claim result.limits == @limits
+  claim every each: Substitution {
+    result.table.has(each) == (@table.has(each) or added.has(each))
+  }
+
+  Policy { table: Table.of(@table.all() + added), limits: @limits }
+}
 
 // A mistake in an input. `line` is none if it isn't in any one line of a file.
 pub data Mistake { line: Int? = none, message: Text }
