@@ -1,6 +1,7 @@
 // A finite set of spellings, held as a deterministic automaton with no cycles. Each spelling has
 // just one path through it, so counting paths counts distinct spellings.
 import big { Nat }
+import ./listing { is_ascending, lists }
 
 part proofs/automaton
 
@@ -83,12 +84,14 @@ pub spec fn Automaton.spellings(self) -> [List<Char>] { @endings(0) }
 pub proof fn lists_each_once(automaton: Automaton) {
   claim every word: List<Char> { automaton.spellings().has(word) == automaton.accepts(word) }
   claim automaton.spellings().all_distinct(word => word)
+  claim lists(automaton.spellings(), word => automaton.accepts(word))
 
   prove every word: List<Char> { automaton.spellings().has(word) == automaton.accepts(word) } by {
     endings_are_accepted(automaton, 0, automaton.states[0].edges.size, word)
   }
 
-  endings_are_distinct(automaton, 0, automaton.states[0].edges.size)
+  endings_ascend(automaton, 0, automaton.states[0].edges.size)
+  endings_are_short(automaton, 0, automaton.states[0].edges.size)
 }
 
 // Gives each distinct place a number, in the order that they're met.

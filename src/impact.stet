@@ -31,8 +31,8 @@ pub proof fn proposal_loses_nothing(
 }
 
 fn growth(current: Policy, proposed: Policy, registration: Registration) -> Growth? {
-  before = variants.bundle(current, registration.name).count()
-  after = variants.bundle(proposed, registration.name).count()
+  before = variants.bundle_size(current, registration.name)
+  after = variants.bundle_size(proposed, registration.name)
   if before == after { none } else { Growth { registration, before, after } }
 }
 

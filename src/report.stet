@@ -31,7 +31,7 @@ fn clash_line(clash: Clash) -> Text {
 
 pub fn sizes(policy: Policy, registrations: [Registration]) -> Text {
   rows = parallel.map(registrations, registration => {
-    size = variants.bundle(policy, registration.name).count()
+    size = variants.bundle_size(policy, registration.name)
     [Text.from_chars(registration.name), registration.owner, with_commas(size)].list()
   })
 
@@ -42,7 +42,7 @@ pub fn sizes(policy: Policy, registrations: [Registration]) -> Text {
 pub fn verdict(policy: Policy, application: Registration, decided: Verdict) -> Text {
   match decided {
     :allowed => {
-      size = variants.bundle(policy, application.name).count()
+      size = variants.bundle_size(policy, application.name)
       "Allowed: {application} would reserve {spellings(size)}.\n"
     }
     :bad_length => {

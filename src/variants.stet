@@ -1,5 +1,7 @@
 // Builds the automaton for a name's bundle: all of its valid variants.
+import big { Nat }
 import ./automaton { Automaton, Move, Walk }
+import ./listing { Listing, is_count, lists }
 import ./policy { Policy, Substitution, Table }
 import ./spelling { Spelling }
 
@@ -186,6 +188,21 @@ pub fn bundle(policy: Policy, name: Spelling) -> Automaton {
   claim every word: List<Char> { result.accepts(word) == is_valid_variant(policy, name, word) }
 
   automaton.build(Variants { policy, name })
+}
+
+// True if the name has exactly `size` distinct valid variants.
+pub spec fn is_bundle_size(policy: Policy, name: [Char], size: Nat) -> Bool {
+  is_count(size.value(), word => is_valid_variant(policy, name, word))
+}
+
+pub fn bundle_size(policy: Policy, name: Spelling) -> Nat {
+  claim is_bundle_size(policy, name, result)
+
+  variants = bundle(policy, name)
+  proof automaton.lists_each_once(variants)
+  spec all = Listing { words: variants.spellings() }
+  prove lists(all.words, word => is_valid_variant(policy, name, word))
+  variants.count()
 }
 
 // An owner can't be left without the very name that was registered.

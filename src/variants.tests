@@ -2,7 +2,7 @@ import ./model
 import ./samples
 
 fn size(rules: Str, name: Str, limits: Str = "max-length 63") -> Text {
-  bundle(policy.parse("{limits}\n{rules}"), spelling.parse_name(name)).count().decimal()
+  bundle_size(policy.parse("{limits}\n{rules}"), spelling.parse_name(name)).decimal()
 }
 
 test "a name is in its own bundle, with each mix of substitutions" {

@@ -29,20 +29,31 @@ proof fn endings_are_accepted(automaton: Automaton, id: Int, branches: Int, word
   }
 }
 
-proof fn endings_are_distinct(automaton: Automaton, id: Int, branches: Int) {
+proof fn endings_ascend(automaton: Automaton, id: Int, branches: Int) {
   require 0 <= id < automaton.states.size and 0 <= branches <= automaton.states[id].edges.size
   decreases (automaton.states.size - id, branches)
-  claim automaton.endings_by(id, branches).all_distinct(word => word)
+  claim is_ascending(automaton.endings_by(id, branches))
 
   if branches == 0 { return }
   edge = automaton.states[id].edges[branches - 1]
-  endings_are_distinct(automaton, id, branches - 1)
-  endings_are_distinct(automaton, edge.to, automaton.states[edge.to].edges.size)
+  endings_ascend(automaton, id, branches - 1)
+  endings_ascend(automaton, edge.to, automaton.states[edge.to].edges.size)
 
-  // The earlier endings start with other letters than this edge's.
+  // The earlier endings start with earlier letters than this edge's.
   prove every word in automaton.endings_by(id, branches - 1) {
     word.size == 0 or word[0] < edge.letter
   }
+}
+
+proof fn endings_are_short(automaton: Automaton, id: Int, branches: Int) {
+  require 0 <= id < automaton.states.size and 0 <= branches <= automaton.states[id].edges.size
+  decreases (automaton.states.size - id, branches)
+  claim every word in automaton.endings_by(id, branches) { word.size < automaton.states.size - id }
+
+  if branches == 0 { return }
+  edge = automaton.states[id].edges[branches - 1]
+  endings_are_short(automaton, id, branches - 1)
+  endings_are_short(automaton, edge.to, automaton.states[edge.to].edges.size)
 }
 
 // True if the state's edges do what the walk does at `place`, where state n stands for `places[n]`.

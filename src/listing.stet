@@ -1,0 +1,31 @@
+// What claims mean by "the number of spellings" and "the first spellings" of some kind. It's all
+// said of a list that the program never makes, and none of it mentions an automaton.
+
+// Unlike a list in the program, this can be of any length.
+pub spec data Listing { words: List<List<Char>> }
+
+// True if the words are in order of their code points, with none twice.
+pub spec fn is_ascending(words: [List<Char>]) -> Bool {
+  every j in 0..words.size {
+    every i in 0..j { words[i] < words[j] }
+  }
+}
+
+// True if `words` has each member once, in order, and nothing else. The last line only speaks of
+// words that a List could hold, so the one before it rules out any longer ones.
+pub spec fn lists(words: [List<Char>], is_member: fn([Char]) -> Bool) -> Bool {
+  is_ascending(words)
+    and (every word in words { word.size <= 1 << 48 })
+    and every word: List<Char> { words.has(word) == is_member(word) }
+}
+
+pub spec fn is_count(count: Int, is_member: fn([Char]) -> Bool) -> Bool {
+  any all: Listing { lists(all.words, is_member) and count == all.words.size }
+}
+
+// True if `words` are the first `wanted` members, or all of them if there are fewer.
+pub spec fn are_first(words: [List<Char>], wanted: Int, is_member: fn([Char]) -> Bool) -> Bool {
+  any all: Listing {
+    lists(all.words, is_member) and words == all.words.first_items(wanted)
+  }
+}
