@@ -3,6 +3,7 @@ import big { Nat }
 import parallel
 import ./automaton { Automaton }
 import ./index { Index }
+import ./listing { Listing, are_first, is_count, lists }
 import ./policy { Policy }
 import ./register { Registration }
 import ./variants { is_valid_variant }
@@ -28,6 +29,15 @@ spec fn Clash.is_real(self, policy: Policy) -> Bool {
     and every word in @shown { is_shared(policy, @first, @second, word) }
 }
 
+// True if the clash counts each valid spelling that its names share once, and shows the first
+// `show` of them in order.
+spec fn Clash.is_exact(self, policy: Policy, show: Int) -> Bool {
+  opaque
+
+  is_count(@count.value(), word => is_shared(policy, @first, @second, word))
+    and are_first(@shown, show, word => is_shared(policy, @first, @second, word))
+}
+
 // `first_bundle` is the bundle of `first`'s name, which callers compare with many others.
 fn clash_between(
   policy: Policy,
@@ -45,10 +55,7 @@ fn clash_between(
     clash.first == first and clash.second == second and clash.is_real(policy)
   }
 
-  claim if result is some(clash) {
-    clash.count.value()
-      == automaton.intersect(first_bundle, variants.bundle(policy, second.name)).spellings().size
-  }
+  claim if result is some(clash) { clash.is_exact(policy, show) }
 
   if first.owner == second.owner { return none }
   shared = automaton.intersect(first_bundle, variants.bundle(policy, second.name))
@@ -58,6 +65,8 @@ fn clash_between(
     shared.spellings().has(word) and is_shared(policy, first, second, word)
   }
 
+  spec all = Listing { words: shared.spellings() }
+  prove lists(all.words, word => is_shared(policy, first, second, word))
   if shown.is_empty() { return none }
   Clash { first, second, count: shared.count(), shown }
 }
@@ -90,6 +99,16 @@ pub fn judge(
     }
   }
 
+  // Each rival comes once, in the register's order, with the right count and spellings.
+  claim if result is :blocked(found) {
+    found.map(clash => clash.second)
+      == registrations.filter(other => are_rivals(policy, application, other))
+  }
+
+  claim if result is :blocked(found) {
+    every clash in found { clash.is_exact(policy, show) }
+  }
+
   if not policy.limits.allows(application.name.size) { return :bad_length }
   bundle = variants.bundle(policy, application.name)
   outcomes =
@@ -98,19 +117,38 @@ pub fn judge(
   if found.is_empty() { :allowed } else { :blocked(found) }
 }
 
+// Returns the clashes between the name at `position` and those that come after it.
+fn with_later_names(
+  policy: Policy,
+  registrations: [Registration],
+  names: Index,
+  position: Size,
+  show: ShowCount,
+) -> List<Clash> {
+  claim every clash in result {
+    registrations.has(clash.first) and registrations.has(clash.second) and clash.is_real(policy)
+  }
+
+  claim every clash in result { clash.is_exact(policy, show) }
+
+  first = registrations[position]
+  bundle = variants.bundle(policy, first.name)
+  names.candidates(bundle)
+    .filter(other => other > position)
+    .filter_map(other => clash_between(policy, first, bundle, registrations[other], show))
+}
+
 // Returns every clash among the registered names, in the register's order.
 pub fn among(policy: Policy, registrations: [Registration], show: ShowCount) -> List<Clash> {
   claim every clash in result {
     registrations.has(clash.first) and registrations.has(clash.second) and clash.is_real(policy)
   }
 
+  claim every clash in result { clash.is_exact(policy, show) }
+
   names = Index(policy.table, registrations)
   found = parallel.filled_by(registrations.size, position => {
-    first = registrations[position]
-    bundle = variants.bundle(policy, first.name)
-    names.candidates(bundle)
-      .filter(other => other > position)
-      .filter_map(other => clash_between(policy, first, bundle, registrations[other], show))
+    with_later_names(policy, registrations, names, position, show)
   })
 
   found.flat_map(clashes => clashes)
