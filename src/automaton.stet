@@ -52,7 +52,7 @@ pub type Automaton { pub readonly states: List<State> }
   claim every state in @states { is_deterministic(state.edges) }
 
 // True if `word` leads from state `id` to an end.
-spec fn Automaton.accepts_from(self, id: Int, word: [Char]) -> Bool {
+pub spec fn Automaton.accepts_from(self, id: Int, word: [Char]) -> Bool {
   decreases word.size
 
   state = @states.get(id) else return false

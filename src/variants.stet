@@ -21,7 +21,7 @@ spec fn fits(substitution: Substitution, name: [Char], at: Int) -> Bool {
 
 // The definition of a variant: `word` is the name from `at` on, with each letter either kept or
 // replaced as part of one substitution.
-spec fn rewrites(table: Table, name: [Char], at: Int, word: [Char]) -> Bool {
+pub spec fn rewrites(table: Table, name: [Char], at: Int, word: [Char]) -> Bool {
   decreases word.size
 
   if at < 0 or at >= name.size { return at == name.size and word.size == 0 }
