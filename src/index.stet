@@ -1,9 +1,11 @@
 // Finds the registered names that may share a spelling with a bundle, so that a register needn't be
 // compared pair by pair. It may find too many, since it doesn't ask where a substitution applies.
-import ./automaton { Automaton }
+import ./automaton { Automaton, Move }
 import ./policy { Substitution, Table }
 import ./register { Registration }
 import ./variants { rewrites }
+
+part proofs/index
 
 data Entry { name: [Char], position: Size }
 
@@ -128,30 +130,112 @@ fn follow(bundle: Automaton, first: Size, letters: [Char]) -> Size? {
   id
 }
 
-// Returns the names' positions in the register, in order. The search visits each pair of a state
-// and a node for which some spelling leads to the state, and is a variant of the node's letters.
+// A point in the search: some letters lead to the bundle's state `id`, and are a variant of the
+// node's letters.
+data Stop { id: Size, node: Node }
+
+// Adds the stop at which the bundle has gone on by `written`, and the names by `letters`.
+fn Index.add_step(
+  self,
+  bundle: Automaton,
+  stop: Stop,
+  written: [Char],
+  letters: [Char],
+  edit waiting: List<Stop>,
+) {
+  proved require stop.node.is_sorted(@entries) and letters.size > 0
+  claim @only_adds(old waiting, waiting)
+  claim @covers(bundle, stop, written, letters, waiting)
+
+  id = follow(bundle, stop.id, written) else return
+  node = @descend(stop.node, letters) else return
+  waiting.push(Stop { id, node })
+}
+
+// Adds the stops that are one letter or one substitution further on.
+fn Index.add_next(self, bundle: Automaton, stop: Stop, edit waiting: List<Stop>) {
+  proved require stop.node.is_sorted(@entries)
+  claim @only_adds(old waiting, waiting)
+  claim every i in stop.node.start..stop.node.end {
+    if @leads_to(bundle, stop, i) and stop.node.depth < @entries[i].name.size {
+      @leads_on(bundle, waiting, stop.node.depth, i)
+    }
+  }
+
+  edges = bundle.states[stop.id].edges
+  for at, edge in edges {
+    invariant @only_adds(old waiting, waiting)
+    invariant every done in edges[..at] { @covers_letter(bundle, stop, done.letter, waiting) }
+
+    spec before = waiting
+    @add_step(bundle, stop, [edge.letter], [edge.letter], edit waiting)
+    undos = @undo.starting_with(edge.letter)
+    for tried, undo in undos {
+      invariant @only_adds(before, waiting)
+      invariant @covers(bundle, stop, [edge.letter], [edge.letter], waiting)
+      invariant every done in undos[..tried] {
+        @covers(bundle, stop, done.original, done.replacement, waiting)
+      }
+
+      @add_step(bundle, stop, undo.original, undo.replacement, edit waiting)
+    }
+  }
+
+  prove every i in stop.node.start..stop.node.end {
+    if @leads_to(bundle, stop, i) and stop.node.depth < @entries[i].name.size {
+      @leads_on(bundle, waiting, stop.node.depth, i)
+    }
+  } by {
+    some_step_leads_on(self, bundle, stop, waiting, i)
+  }
+}
+
+// Adds the positions of the names that end at the node.
+fn Index.add_ended(self, node: Node, edit found: Set<Size>) {
+  proved require node.is_sorted(@entries)
+  claim every position in old found { found.has(position) }
+  claim every i in node.start..node.end {
+    @entries[i].name.size > node.depth or found.has(@entries[i].position)
+  }
+
+  for entry in @entries[node.start..node.end] {
+    if entry.name.size > node.depth { break }  // The names that end here come first.
+    found.add(entry.position)
+  }
+}
+
+// Returns the names' positions in the register, in order.
 pub fn Index.candidates(self, bundle: Automaton) -> List<Size> {
-  var found = Set<Size>(), seen = Set<(Size, Node)>()
-  var waiting: List<(Size, Node)> = [(0, Node { start: 0, end: @entries.size, depth: 0 })]
-  while waiting.pop() is some((id, node)) {
-    invariant every (_, each) in waiting { each.is_sorted(@entries) }
+  claim every j in 0..result.size {
+    every i in 0..j { result[i] < result[j] }
+  }
 
-    if not seen.add((id, node)) { continue }
-    state = bundle.states[id]
-    if state.is_end {
-      for entry in @entries[node.start..node.end] {
-        if entry.name.size > node.depth { break }  // The names that end here come first.
-        found.add(entry.position)
-      }
+  // No name is missed that has a variant in the bundle.
+  claim every position, registration in @registrations {
+    if any word: List<Char> {
+      bundle.accepts(word) and rewrites(@table, registration.name, 0, word)
+    } {
+      any found in result { found == position }
     }
+  }
 
-    for edge in state.edges {
-      if @descend(node, [edge.letter]) is some(child) { waiting.push((edge.to, child)) }
-      for undo in @undo.starting_with(edge.letter) {
-        next = follow(bundle, id, undo.original) else continue
-        if @descend(node, undo.replacement) is some(child) { waiting.push((next, child)) }
-      }
-    }
+  var found = Set<Size>(), seen = Set<Stop>()
+  root = Stop { id: 0, node: Node { start: 0, end: @entries.size, depth: 0 } }
+  var waiting: List<Stop> = [root]
+  while waiting.pop() is some(stop) {
+    invariant every each in waiting { each.node.is_sorted(@entries) }
+    invariant seen.has(root) or waiting.has(root)
+    invariant every each in seen { @is_followed(bundle, each, found, seen, waiting) }
+
+    if not seen.add(stop) { continue }
+    if bundle.states[stop.id].is_end { @add_ended(stop.node, edit found) }
+    @add_next(bundle, stop, edit waiting)
+  }
+
+  prove every i in 0..@entries.size {
+    if @leads_to(bundle, root, i) { found.has(@entries[i].position) }
+  } by {
+    is_found(self, bundle, root, found, seen, i)
   }
 
   found.keys().sorted()
