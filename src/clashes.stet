@@ -8,6 +8,8 @@ import ./policy { Policy }
 import ./register { Registration }
 import ./variants { is_valid_variant }
 
+part proofs/clashes
+
 // How many of a clash's spellings to show. A clash always shows one.
 pub type ShowCount = Int where 1 <= it
 
@@ -117,6 +119,26 @@ pub fn judge(
   if found.is_empty() { :allowed } else { :blocked(found) }
 }
 
+// Each pair of rivals once, in the register's order, as comparing all the names would find them.
+pub spec fn rival_pairs(
+  policy: Policy,
+  registrations: [Registration],
+) -> [(Registration, Registration)] {
+  range_list(0, registrations.size)
+    .flat_map(position => later_rivals(policy, registrations, position))
+}
+
+spec fn later_rivals(
+  policy: Policy,
+  registrations: [Registration],
+  position: Int,
+) -> [(Registration, Registration)] {
+  first = registrations.get(position) else return []
+  registrations[position + 1..]
+    .filter(other => are_rivals(policy, first, other))
+    .map(other => (first, other))
+}
+
 // Returns the clashes between the name at `position` and those that come after it.
 fn with_later_names(
   policy: Policy,
@@ -125,17 +147,30 @@ fn with_later_names(
   position: Size,
   show: ShowCount,
 ) -> List<Clash> {
+  proved require identical(names.table, policy.table) and names.registrations == registrations
   claim every clash in result {
     registrations.has(clash.first) and registrations.has(clash.second) and clash.is_real(policy)
   }
 
   claim every clash in result { clash.is_exact(policy, show) }
+  claim result.map(clash => (clash.first, clash.second))
+    == later_rivals(policy, registrations, position)
 
   first = registrations[position]
   bundle = variants.bundle(policy, first.name)
-  names.candidates(bundle)
-    .filter(other => other > position)
-    .filter_map(other => clash_between(policy, first, bundle, registrations[other], show))
+  later = names.candidates(bundle).filter(other => other > position)
+  found =
+    later.filter_map(other => clash_between(policy, first, bundle, registrations[other], show))
+  prove every other in position + 1..registrations.size {
+    if are_rivals(policy, first, registrations[other]) {
+      any each in later { each == other }
+    }
+  }
+
+  proof candidates_suffice(policy, registrations, position, later, registrations.size)
+  prove found.map(clash => (clash.first, clash.second))
+    == rivals_at(policy, registrations, position, later)
+  found
 }
 
 // Returns every clash among the registered names, in the register's order.
@@ -146,10 +181,24 @@ pub fn among(policy: Policy, registrations: [Registration], show: ShowCount) -> 
 
   claim every clash in result { clash.is_exact(policy, show) }
 
+  claim result.map(clash => (clash.first, clash.second)) == rival_pairs(policy, registrations)
+
+  // No clash between two owners is missed.
+  claim every j in 0..registrations.size {
+    every i in 0..j {
+      if are_rivals(policy, registrations[i], registrations[j]) {
+        any clash in result {
+          clash.first == registrations[i] and clash.second == registrations[j]
+        }
+      }
+    }
+  }
+
   names = Index(policy.table, registrations)
   found = parallel.filled_by(registrations.size, position => {
     with_later_names(policy, registrations, names, position, show)
   })
 
+  proof has_every_rival(policy, registrations)
   found.flat_map(clashes => clashes)
 }
