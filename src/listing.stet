@@ -29,3 +29,31 @@ pub spec fn are_first(words: [List<Char>], wanted: Int, is_member: fn([Char]) ->
     lists(all.words, is_member) and words == all.words.first_items(wanted)
   }
 }
+
+// When members are only added, the count changes just if there's a new one.
+pub proof fn compare_counts(
+  before: Int,
+  was_member: fn([Char]) -> Bool,
+  after: Int,
+  is_member: fn([Char]) -> Bool,
+) {
+  require is_count(before, was_member) and is_count(after, is_member)
+  require every word: List<Char> { not was_member(word) or is_member(word) }
+  claim before <= after
+  claim (before < after) == any word: List<Char> { is_member(word) and not was_member(word) }
+
+  prove every fewer: Listing {
+    every more: Listing {
+      if lists(fewer.words, was_member) and lists(more.words, is_member) {
+        fewer.words.size <= more.words.size
+          and (fewer.words.size < more.words.size)
+            == any word: List<Char> { is_member(word) and not was_member(word) }
+      }
+    }
+  } by {
+    pigeonhole(fewer.words, word => word, more.words)
+    if every word: List<Char> { not is_member(word) or was_member(word) } {
+      pigeonhole(more.words, word => word, fewer.words)
+    }
+  }
+}
