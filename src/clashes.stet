@@ -16,16 +16,21 @@ pub type ShowCount = Int where 1 <= it
 // Two owners' names that share `count` valid spellings, of which `shown` has the first few.
 pub data Clash { first: Registration, second: Registration, count: Nat, shown: List<List<Char>> }
 
-spec fn is_shared(policy: Policy, first: Registration, second: Registration, word: [Char]) -> Bool {
+pub spec fn is_shared(
+  policy: Policy,
+  first: Registration,
+  second: Registration,
+  word: [Char],
+) -> Bool {
   is_valid_variant(policy, first.name, word) and is_valid_variant(policy, second.name, word)
 }
 
-spec fn are_rivals(policy: Policy, first: Registration, second: Registration) -> Bool {
+pub spec fn are_rivals(policy: Policy, first: Registration, second: Registration) -> Bool {
   first.owner != second.owner and any word: List<Char> { is_shared(policy, first, second, word) }
 }
 
 // True if the clash is between two owners, and shows spellings that both of them claim.
-spec fn Clash.is_real(self, policy: Policy) -> Bool {
+pub spec fn Clash.is_real(self, policy: Policy) -> Bool {
   @first.owner != @second.owner
     and @shown.size > 0
     and every word in @shown { is_shared(policy, @first, @second, word) }
@@ -33,7 +38,7 @@ spec fn Clash.is_real(self, policy: Policy) -> Bool {
 
 // True if the clash counts each valid spelling that its names share once, and shows the first
 // `show` of them in order.
-spec fn Clash.is_exact(self, policy: Policy, show: Int) -> Bool {
+pub spec fn Clash.is_exact(self, policy: Policy, show: ShowCount) -> Bool {
   opaque
 
   is_count(@count.value(), word => is_shared(policy, @first, @second, word))
@@ -137,6 +142,27 @@ spec fn later_rivals(
   registrations[position + 1..]
     .filter(other => are_rivals(policy, first, other))
     .map(other => (first, other))
+}
+
+pub proof fn pairs_are_the_rivals(
+  policy: Policy,
+  registrations: [Registration],
+  first: Registration,
+  second: Registration,
+) {
+  claim rival_pairs(policy, registrations).has((first, second))
+    == (are_rivals(policy, first, second) and any j in 0..registrations.size {
+      registrations[j] == second and any i in 0..j { registrations[i] == first }
+    })
+
+  has_every_rival(policy, registrations)
+  prove every i in 0..registrations.size {
+    if later_rivals(policy, registrations, i).has((first, second)) {
+      are_rivals(policy, first, second)
+        and registrations[i] == first
+        and any j in i + 1..registrations.size { registrations[j] == second }
+    }
+  }
 }
 
 // Returns the clashes between the name at `position` and those that come after it.
