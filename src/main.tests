@@ -1,5 +1,7 @@
 // These tests run the real main on a simulated machine.
 import server/scenarios { CommandResult, run_command, start_command, write_file }
+import ./model
+import ./samples
 
 const example_policy: [u8] = embed "../example/policy.txt"
 const example_names: [u8] = embed "../example/names.txt"
@@ -142,5 +144,131 @@ test "lost output is reported" with scenarios {
 test "the help describes each command" with scenarios {
   with_example(() => {
     expect run_command("--help").stdout.contains("NAME OWNER        allow or block an application")
+  })
+}
+
+// The proofs stop before the reports, so these tests compare all that's printed with the model.
+fn with_files(world: model.World, entries: [model.Entry], scene: fn()) {
+  scenarios.run(main, autostart: false, () => {
+    write_file("policy", world.policy_file())
+    write_file("names", model.names_file(entries))
+    scene()
+  })
+}
+
+fn spellings(count: Int) -> Text { count.with_noun("spelling", "spellings") }
+
+fn shared(clash: model.Clash, show: Size) -> Text {
+  hidden = clash.spellings.size - show
+  more = if hidden > 0 { " and {hidden.with_commas()} more" } else { "" }
+  "{spellings(clash.spellings.size)}: {clash.spellings.first_items(show).join(", ")}{more}"
+}
+
+fn clash_lines(found: [model.Clash], show: Size) -> Text {
+  found.map(clash => "  {clash.first} and {clash.second} share {shared(clash, show)}\n").join("")
+}
+
+test "sizes prints the model's counts" (seed: u64) with scenarios {
+  samples.Sample { world, entries } = samples.wide(seed)
+  expected = Set.of(entries).map(entry => {
+    "{entry.name} {entry.owner} {world.bundle(entry.name).size.with_commas()}"
+  })
+
+  with_files(world, entries, () => {
+    result = run_command("sizes policy names")
+    expect result.exit_code == 0 and result.stderr == ""
+    expect result.stdout.lines()[1..].map(line => line.words().list().join(" ")) == expected
+  })
+}
+
+test "clashes prints the model's clashes" (seed: u64) with scenarios {
+  set_time_limit(120s)
+  samples.Sample { world, entries } = samples.wide(seed)
+  found = world.clashes(entries)
+  names = Set.of(entries).size.with_noun("name", "names")
+  stdout = "{found.size.with_noun("clash", "clashes")} among {names}.\n{clash_lines(found, 3)}"
+  with_files(world, entries, () => {
+    expect run_command("clashes policy names")
+      == CommandResult { exit_code: if found.is_empty() { 0 } else { 1 }, stdout }
+  })
+}
+
+fn models_check(
+  world: model.World,
+  entries: [model.Entry],
+  applicant: model.Entry,
+  show: Size,
+) -> CommandResult {
+  label = applicant.label()
+  if not world.allows_length(applicant.name) {
+    length = applicant.name.char_count().with_noun("letter", "letters")
+    stdout =
+      "Refused: {label} has {length}, and a name must have {world.shortest} to {world.longest}.\n"
+    return CommandResult { exit_code: 1, stdout }
+  }
+
+  found = Set.of(entries).filter_map(entry => world.clash(applicant, entry))
+  if found.is_empty() {
+    size = world.bundle(applicant.name).size
+    return CommandResult { stdout: "Allowed: {label} would reserve {spellings(size)}.\n" }
+  }
+
+  lines = found.map(clash => "  with {clash.second} it shares {shared(clash, show)}\n").join("")
+  stdout = "Blocked: {label} clashes with {found.size.with_noun("name", "names")}.\n{lines}"
+  CommandResult { exit_code: 1, stdout }
+}
+
+type FewShown = Int where 1 <= it <= 5
+
+test "check prints the model's verdict" (seed: u64, show: FewShown) with scenarios {
+  set_time_limit(120s)
+  samples.Sample { world, entries } = samples.wide(seed)
+  applicant = entries[0]
+  with_files(world, entries[1..], () => {
+    expect run_command("check policy names {applicant.name} {applicant.owner} --show {show}")
+      == models_check(world, entries[1..], applicant, show)
+  })
+}
+
+fn models_impact(
+  current: model.World,
+  proposed: model.World,
+  entries: [model.Entry],
+  show: Size,
+) -> CommandResult {
+  grown = Set.of(entries).filter_map(entry => {
+    (before, after) = (current.bundle(entry.name).size, proposed.bundle(entry.name).size)
+    if before == after { return none }
+    "  {entry.label()} from {before.with_commas()} to {spellings(after)}\n"
+  })
+
+  known = current.clashes(entries)
+  var fresh = List<model.Clash>(), wider = List<Text>()
+  for clash in proposed.clashes(entries) {
+    match known.first_where(each => each.first == clash.first and each.second == clash.second) {
+      none => fresh.push(clash)
+      some(before) => if before != clash {
+        count = before.spellings.size.with_commas()
+        wider.push("  {clash.first} and {clash.second} from {count} to {shared(clash, show)}\n")
+      }
+    }
+  }
+
+  stdout = "Bundles that grow: {grown.size} of {Set.of(entries).size}\n{grown.join("")}"
+    + "New clashes: {fresh.size}\n{clash_lines(fresh, show)}"
+    + "Existing clashes that grow: {wider.size}\n{wider.join("")}"
+  CommandResult { exit_code: if fresh.is_empty() { 0 } else { 1 }, stdout }
+}
+
+test "impact prints the model's differences" (seed: u64, show: FewShown) with scenarios {
+  set_time_limit(120s)
+  samples.Sample { world, entries } = samples.wide(seed)
+  added = world.rules.first_items(2)
+  if added.is_empty() { return }
+  current = model.World { ..world, rules: world.rules[added.size..] }
+  proposals = added.map(rule => "'{rule.line()}'").join(" ")
+  with_files(current, entries, () => {
+    expect run_command("impact policy names --show {show} -- {proposals}")
+      == models_impact(current, world, entries, show)
   })
 }
