@@ -38,4 +38,6 @@ SPEC.md leaves these open. Each has the answer that the program gives today.
   application outside them is refused for its length, and isn't checked for clashes.
 - A name that the applicant holds already is judged like any other application.
 - Reports follow the order of the names file. Shared spellings are in order of their code points.
+- A file's lines end with LF or CR LF. Any other line break in the middle of a line, such as a bare
+  CR or U+2028, is a mistake, even in a comment.
 - A mistake in a file stops the run, and no report is printed.

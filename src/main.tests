@@ -120,6 +120,14 @@ test "a mistake in a file is reported with its place" with scenarios {
   })
 }
 
+test "a register whose lines end with a bare CR isn't taken for an empty one" with scenarios {
+  with_example(() => {
+    write_file("x", "# Names\rbär Ann\r")
+    expect run_command("check policy x baer Eve")
+      == refusal("x:1: lines have to end with LF or CR LF")
+  })
+}
+
 // Changes one byte of a valid input, or truncates the input there.
 test "a damaged file is either read or refused" (is_policy: Bool, position: u16, new_byte: u8?)
     with scenarios {

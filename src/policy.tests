@@ -34,3 +34,7 @@ test "a mistake in a policy is reported with its line" {
 test "a policy needs limits that some spelling could meet" {
   expect parse(each("ä = ae", "min-length 4\nmax-length 3")) fails Mistake { line: none, .. }
 }
+
+test "no substitution is lost in a comment that ends with a bare CR" {
+  expect parse("max-length 9  # limit\rä = ae\r") fails Mistake { line: some(1), .. }
+}

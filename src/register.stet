@@ -26,18 +26,21 @@ pub fn Registration.parse(name: Str, owner: Str) -> Registration {
   Registration { name: letters, owner: parse_owner(owner) }
 }
 
+// Returns none for a blank line or a comment.
+fn parse_line(line: Str) -> Registration? {
+  policy.require_one_line(line)
+  content = unicode.trim(line)
+  if content.is_empty() or content.starts_with("#") { return none }
+  (name, owner) = unicode.split_prefix_where(content, letter => not letter.is_space())
+  Registration.parse(name, owner)
+}
+
 // Reads lines such as "müller Müller GmbH". A repeat of a name with the same owner is dropped.
 pub fn parse(text: Str) -> List<Registration> {
   var registrations = Set<Registration>()
   for index, line in text.lines() {
-    content = unicode.trim(line)
-    if content.is_empty() or content.starts_with("#") { continue }
-    (name, owner) = unicode.split_prefix_where(content, letter => not letter.is_space())
-    registration = Registration.parse(name, owner) catch mistake {
-      fail Mistake { ..mistake, line: index + 1 }
-    }
-
-    registrations.add(registration)
+    listed = parse_line(line) catch mistake { fail Mistake { ..mistake, line: index + 1 } }
+    if listed is some(registration) { registrations.add(registration) }
   }
 
   registrations.keys()

@@ -14,3 +14,12 @@ test "a mistake is reported with its line" {
   line = each("bar", "bar.de Ann", "-bar Ann", "bar,Ann", "bar A\u{1b}nn")
   expect parse("# Names\nfoo Ann\n{line}") fails Mistake { line: some(3), .. }
 }
+
+test "no name is lost behind another kind of line ending" {
+  ending = each("\r", "\u{b}", "\u{c}", "\u{85}", "\u{2028}", "\u{2029}")
+  first = each("bär Ann", "# Names")
+  expect parse("foo Ann\n{first}{ending}baer Bob") fails Mistake { line: some(2), .. }
+
+  // At either end of a line, it hides nothing.
+  expect listed("{ending}bär Ann{ending}\r\nbaer Bob{ending}") == "bär (Ann), baer (Bob)"
+}
