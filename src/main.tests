@@ -164,6 +164,8 @@ fn with_files(world: model.World, entries: [model.Entry], scene: fn()) {
   })
 }
 
+type FewShown = Int where 1 <= it <= 5
+
 fn spellings(count: Int) -> Text { count.with_noun("spelling", "spellings") }
 
 fn shared(clash: model.Clash, show: Size) -> Text {
@@ -189,14 +191,16 @@ test "sizes prints the model's counts" (seed: u64) with scenarios {
   })
 }
 
-test "clashes prints the model's clashes" (seed: u64) with scenarios {
+test "clashes prints the model's clashes" (seed: u64, show: FewShown?) with scenarios {
   set_time_limit(120s)
   samples.Sample { world, entries } = samples.wide(seed)
   found = world.clashes(entries)
   names = Set.of(entries).size.with_noun("name", "names")
-  stdout = "{found.size.with_noun("clash", "clashes")} among {names}.\n{clash_lines(found, 3)}"
+  stdout =
+    "{found.size.with_noun("clash", "clashes")} among {names}.\n{clash_lines(found, show else 3)}"
+  option = if show is some(count) { " --show {count}" } else { "" }
   with_files(world, entries, () => {
-    expect run_command("clashes policy names")
+    expect run_command("clashes policy names{option}")
       == CommandResult { exit_code: if found.is_empty() { 0 } else { 1 }, stdout }
   })
 }
@@ -225,8 +229,6 @@ fn models_check(
   stdout = "Blocked: {label} clashes with {found.size.with_noun("name", "names")}.\n{lines}"
   CommandResult { exit_code: 1, stdout }
 }
-
-type FewShown = Int where 1 <= it <= 5
 
 test "check prints the model's verdict" (seed: u64, show: FewShown) with scenarios {
   set_time_limit(120s)

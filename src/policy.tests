@@ -16,6 +16,14 @@ test "a malformed substitution is refused" {
   expect parse_substitutions(text) fails Mistake { .. }
 }
 
+test "a group can't repeat a side anywhere" {
+  expect parse_substitutions(each("a = b = a", "a = b = b")) fails Mistake { .. }
+}
+
+test "any kind of space may surround a side, and a comment starts at the first #" {
+  expect written(parse("max-length 9\nß\u{a0}->\u{3000}ss # see #12").table.all()) == "ß>ss"
+}
+
 test "a policy has limits, substitutions, comments and blank lines" {
   policy =
     parse("\u{feff}# German\r\nmax-length 63\r\n\r\nä = ae  # umlaut\r\nmin-length 3\r\nae -> ä")

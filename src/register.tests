@@ -6,6 +6,15 @@ test "each line has a name and then its owner" {
     == "müller (Müller GmbH), bar (Customer #12)"
 }
 
+test "any kind of space is spacing" {
+  space = each("\u{a0}", "\u{3000}")
+  expect listed("{space}bar{space}Ann{space}Lee{space}\n{space}# Note\n{space}") == "bar (Ann Lee)"
+}
+
+test "owners that only look alike are different" {
+  expect listed("bar A2\nbar A²") == "bar (A2), bar (A²)"
+}
+
 test "a repeated name is kept only if it has another owner" {
   expect listed("bar Ann\nBAR Ann\nbar ann") == "bar (Ann), bar (ann)"
 }

@@ -3,6 +3,17 @@ test "case, width and separately typed accents make no difference" {
   expect parse_name(typed) == "müller".char_list()
 }
 
+test "a name is normalized both before and after it's put in lower case" {
+  expect parse_name("ℌaus") == "haus".char_list()  // "ℌ" has no lower case until it's an "H".
+  expect parse_name("J\u{30c}") == ['ǰ']           // Only the small letter has a joined form.
+}
+
+test "each sign, the digits of any script and names that only look encoded are kept" {
+  typed =
+    each("\u{375}α", "ג\u{5f3}", "א\u{5f4}ב", "ཀ\u{f0b}ཁ", "二〇", "ア・イ", "ب٣", "xn-a", "axn--b")
+  expect parse_name(typed) == typed.char_list()
+}
+
 test "the letters that registries treat specially are kept" {
   typed = each("straße", "οδός", "col·legi", "हिन्दी", "コーヒー", "a-1")
   expect parse_name(typed) == typed.char_list()
