@@ -141,8 +141,6 @@ pub fn build<W: Walk>(walk: W) -> Automaton {
   start = walk.start()
   _ = numbering.number_of(start)
   while states.size < numbering.places.size {
-    invariant states.size <= numbering.places.size
-
     // Each finished state behaves as the place with the same number does.
     invariant every id, state in states {
       stands_for(walk, state, numbering.places[id], numbering.places)

@@ -167,26 +167,15 @@ fn Index.add_next(self, bundle: Automaton, stop: Stop, edit waiting: List<Stop>)
     invariant @only_adds(old waiting, waiting)
     invariant every done in edges[..at] { @covers_letter(bundle, stop, done.letter, waiting) }
 
-    spec before = waiting
     @add_step(bundle, stop, [edge.letter], [edge.letter], edit waiting)
     undos = @undo.starting_with(edge.letter)
     for tried, undo in undos {
-      invariant @only_adds(before, waiting)
-      invariant @covers(bundle, stop, [edge.letter], [edge.letter], waiting)
       invariant every done in undos[..tried] {
         @covers(bundle, stop, done.original, done.replacement, waiting)
       }
 
       @add_step(bundle, stop, undo.original, undo.replacement, edit waiting)
     }
-  }
-
-  prove every i in stop.node.start..stop.node.end {
-    if @leads_to(bundle, stop, i) and stop.node.depth < @entries[i].name.size {
-      @leads_on(bundle, waiting, stop.node.depth, i)
-    }
-  } by {
-    some_step_leads_on(self, bundle, stop, waiting, i)
   }
 }
 

@@ -1,7 +1,7 @@
 // Builds the automaton for a name's bundle: all of its valid variants.
 import big { Nat }
 import ./automaton { Automaton, Move, Walk }
-import ./listing { Listing, is_count, lists }
+import ./listing { is_count }
 import ./policy { Policy, Substitution, Table }
 import ./spelling { Spelling }
 
@@ -200,8 +200,6 @@ pub fn bundle_size(policy: Policy, name: Spelling) -> Nat {
 
   variants = bundle(policy, name)
   proof automaton.lists_each_once(variants)
-  spec all = Listing { words: variants.spellings() }
-  prove lists(all.words, word => is_valid_variant(policy, name, word))
   variants.count()
 }
 

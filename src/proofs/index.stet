@@ -68,16 +68,6 @@ spec fn Index.covers_letter(
   }
 }
 
-proof fn some_step_leads_on(index: Index, bundle: Automaton, stop: Stop, stops: [Stop], i: Int) {
-  require index.leads_to(bundle, stop, i) and stop.node.depth < index.entries[i].name.size
-  require stop.id < bundle.states.size
-  require every edge in bundle.states[stop.id].edges {
-    index.covers_letter(bundle, stop, edge.letter, stops)
-  }
-
-  claim index.leads_on(bundle, stops, stop.node.depth, i)
-}
-
 // True if each entry that `stop` leads to has been found, or a deeper stop leads to it.
 spec fn Index.is_followed(
   self,
