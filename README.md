@@ -70,18 +70,35 @@ dozen replacements that overlap each other, can take seconds and gigabytes for a
 
 ## What's proved
 These hold for every table, limits and names, once they've been read, whenever a run gives an answer.
+Two names are *rivals* if they have different owners and share a valid spelling.
 - A bundle has every valid variant of its name, and nothing else. So nothing outside the length
   limits is counted or shared.
-- Counting a bundle, or what two bundles share, gives the exact number of distinct spellings.
-- An application within the limits is blocked if and only if it shares a valid spelling with another
-  owner's name. Each such name is given, with at least one spelling that both really claim.
-- Each clash found in a register is between two owners, and shows spellings that both really claim.
-- A name within the limits is in its own bundle, no variant gains a hyphen at either end, and adding
-  a substitution takes no spelling away.
+- Each count, of a bundle or of what two names share, is the exact number of distinct spellings.
+- An application within the limits is blocked if and only if it has a rival. `check` finds each rival
+  once, in the register's order.
+- `clashes` finds every pair of rivals once, in the register's order, and no other pair. The index
+  that picks the pairs to compare is part of that proof.
+- Each clash that `check`, `clashes` or `impact` finds shows at least one spelling. Those shown are
+  the first of the shared ones in order of their code points, with none twice, and are as many as
+  were asked for, or all that there are.
+- `impact` tries out a table with just the current and the added substitutions, and the same limits.
+  It finds exactly the bundles that gain a spelling, the pairs that become rivals, and the rivals
+  that come to share more, with the right counts before and after. No name loses a spelling.
+- A name within the limits is in its own bundle, and no variant gains a hyphen at either end.
+
+The proofs start from the table, limits and list of names in memory, and stop at the answer that's
+handed to the report. They take "variant" from `rewrites` and `fits` in src/variants.stet, and
+compare spellings and owners code point by code point.
 
 ## What's only tested
-- That `clashes` and `impact` miss no clash, since they find the pairs to compare through an index,
-  and the changes that `impact` works out. Both are compared with a model that lists every variant.
-- Reading the files and the command line, normalizing names and owners, and putting the counts and
-  spellings into the reports.
-- That a run ends, and its speed. That an automaton has no cycles is checked each time one is built.
+- That this definition of a variant is the one in NOTES.md. Answers are compared with a model that
+  lists every variant, on tables of up to 20 lines, with groups such as `a = b = c`, separate accents
+  and several scripts.
+- Reading the files and the command line, and normalizing names and owners.
+- Passing what was read to the proved code, wording the reports, and the exit codes. What each
+  command prints is compared with the model too.
+- That a run ends without a crash, and its speed, including that counting lists no spellings and that
+  the index spares most pairs a comparison.
+
+## What's checked at run time
+That an automaton has no cycles is checked each time one is built.
