@@ -1,6 +1,6 @@
 // Finds the registered names that may share a spelling with a bundle, so that a register needn't be
 // compared pair by pair. It may find too many, since it doesn't ask where a substitution applies.
-import ./automaton { Automaton, Move }
+import ./automaton { Automaton }
 import ./policy { Substitution, Table }
 import ./register { Registration }
 import ./variants { rewrites }
