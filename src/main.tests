@@ -128,6 +128,17 @@ test "a register whose lines end with a bare CR isn't taken for an empty one" wi
   })
 }
 
+test "a limit that's written with = isn't taken for a substitution" with scenarios {
+  message = "a limit isn't a substitution: write it in the policy file, as in \"max-length 63\""
+  with_example(() => {
+    write_file("x", "max-length 9\nmin-length=4\nae -> x\noe -> x")
+    write_file("y", "baer Ann")
+    expect run_command("check x y boer Eve") == refusal("x:2: {message}")
+    expect run_command("impact policy names 'max-length = 30'")
+      == refusal("\"max-length = 30\": {message}")
+  })
+}
+
 // Changes one byte of a valid input, or truncates the input there.
 test "a damaged file is either read or refused" (is_policy: Bool, position: u16, new_byte: u8?)
     with scenarios {
