@@ -46,3 +46,14 @@ test "a policy needs limits that some spelling could meet" {
 test "no substitution is lost in a comment that ends with a bare CR" {
   expect parse("max-length 9  # limit\rä = ae\r") fails Mistake { line: some(1), .. }
 }
+
+test "however a limit is written, it's either set or refused" {
+  name = each("min-length", "max-length", "Min-Length", "MAX-LENGTH", "minlength", "max_length")
+  line = "{name}{each("", " ", "\t")}{each("", "=", "==", ":", "->", "-->")}{each("", " ")}4"
+  expect parse_substitutions(line) fails Mistake { .. }
+
+  is_minimum = name.lower_ascii().starts_with("min")
+  other = if is_minimum { "max-length 9" } else { "min-length 2" }
+  policy = parse("{other}\n{line}") catch _ { return }
+  expect (if is_minimum { policy.limits.shortest } else { policy.limits.longest }) == 4
+}
