@@ -28,6 +28,7 @@ SPEC.md leaves these open. Each has the answer that the program gives today.
 - Names and substitutions are read in lower case and in Unicode's NFKC form. They may have letters,
   digits, marks, hyphens and a few signs such as Catalan's `·`. A dot or the `xn--` form is refused.
 - Neither side of a substitution may be empty, or start with a bare accent.
+- A substitution can't start with the name of a limit, so `min-length=3` is a mistake.
 - An accent from U+0300 to U+036F that has no joined form stays with its letter, so `ẹ = e` doesn't
   apply to `ẹ́`, though `ẹ́ = é` does. The marks of other scripts are letters in their own right,
   and a variant isn't normalized again after a substitution.

@@ -76,6 +76,11 @@ fn parse_side(text: Str) -> Spelling {
   }
 }
 
+// True for the left side of a line such as "min-length=3", which was meant to set a limit.
+fn names_a_limit(side: Spelling) -> Bool {
+  Text.from_chars(side).replace("-", "")[..] is "minlength" | "maxlength"
+}
+
 // Reads "ß -> ss", which goes one way, or "ä = ae = æ", where each may replace each of the others.
 pub fn parse_substitutions(text: Str) -> List<Substitution> {
   is_one_way = text.contains("->")
@@ -85,6 +90,12 @@ pub fn parse_substitutions(text: Str) -> List<Substitution> {
   }
 
   sides = parts.map(part => parse_side(part))
+  if names_a_limit(sides[0]) {
+    fail Mistake {
+      message: "a limit isn't a substitution: write it in the policy file, as in \"max-length 63\"",
+    }
+  }
+
   if Set.of(sides).size < sides.size {
     fail Mistake { message: "a substitution has the same spelling twice" }
   }
