@@ -69,6 +69,14 @@ test "an owner's own names don't block an application" with scenarios {
   })
 }
 
+test "an invisible character doesn't turn an owner into their own rival" with scenarios {
+  with_example(() => {
+    write_file("x", "bär Ann\u{200b}")
+    expect run_command("check policy x baer Ann")
+      == CommandResult { stdout: "Allowed: baer (Ann) would reserve 2 spellings.\n" }
+  })
+}
+
 test "an application has to be a valid name" with scenarios {
   with_example(() => {
     too_short = "Refused: öl (Eve) has 2 letters, and a name must have 3 to 20.\n"
