@@ -1,3 +1,5 @@
+import unicode
+
 fn listed(text: Str) -> Text { parse(text).map(registration => "{registration}").join(", ") }
 
 test "each line has a name and then its owner" {
@@ -31,4 +33,22 @@ test "no name is lost behind another kind of line ending" {
 
   // At either end of a line, it hides nothing.
   expect listed("{ending}bär Ann{ending}\r\nbaer Bob{ending}") == "bär (Ann), baer (Bob)"
+}
+
+test "owners that print the same are the same, wherever something invisible is put" {
+  invisible = List
+    .filled_by(0xf0000, code => Char.of(u32(code)))
+    .filter_map(char => char)
+    .filter(char => unicode.is_default_ignorable(char))
+  (before, after) = each(("", "Zoë Lee"), ("Zoe", "\u{308} Lee"), ("Zoë ", " Lee"), ("Zoë Lee", ""))
+  for char in invisible {
+    line = "bar {before}{char}{after}"
+    if char.is_unsafe_to_print() {
+      expect parse(line) fails Mistake { .. }
+    } else {
+      expect listed(line) == "bar (Zoë Lee)"
+    }
+
+    expect parse("bar {char}") fails Mistake { .. }
+  }
 }
