@@ -33,7 +33,8 @@ SPEC.md leaves these open. Each has the answer that the program gives today.
   apply to `ẹ́`, though `ẹ́ = é` does. The marks of other scripts are letters in their own right,
   and a variant isn't normalized again after a substitution.
 - Owners are the same if they're spelled the same, apart from spacing and how accents were typed.
-  Case matters.
+  Case matters. Invisible characters, such as a zero-width space or joiner, are dropped, but one that
+  changes the direction of text is a mistake.
 - A name that's listed twice with one owner counts once. With two owners, it clashes like any other.
 - A registered name outside the length limits is accepted, and holds just its valid variants. An
   application outside them is refused for its length, and isn't checked for clashes.

@@ -9,10 +9,17 @@ Registration is Shown {
   fn text(self) -> Text { "{Text.from_chars(@name)} ({@owner})" }
 }
 
-// Two owners are the same if they're spelled the same, apart from spacing and how accents were
-// typed.
+// True for a character that leaves no trace in print, such as a zero-width space. One that changes
+// the direction of text does leave one.
+fn is_invisible(char: Char) -> Bool {
+  unicode.is_default_ignorable(char) and not char.is_unsafe_to_print()
+}
+
+// Two owners are the same if they're spelled the same, apart from spacing, invisible characters and
+// how accents were typed.
 fn parse_owner(text: Str) -> Text {
-  owner = unicode.nfc(unicode.words(text).join(" "))
+  visible = Text.from_chars(text.chars.filter(char => not is_invisible(char)))
+  owner = unicode.nfc(unicode.words(visible).join(" "))
   if owner.is_empty() { fail Mistake { message: "a name needs an owner" } }
   if owner.chars.any(letter => letter.is_unsafe_to_print()) {
     fail Mistake { message: "an owner can't have a control character" }
