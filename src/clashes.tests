@@ -29,6 +29,12 @@ test "a shared spelling that's outside the limits blocks nobody" {
   expect blocking("min-length 4\nmax-length 9\nae -> x\noe -> x", "baer Ann", "boer") == []
 }
 
+test "a shared spelling that starts with a vowel sign blocks nobody" {
+  rules = "max-length 9\nइ = \u{93f}\nई = \u{93f}"
+  expect blocking(rules, "इस Ann", "ईस") == []
+  expect blocking(rules, "सइ Ann", "सई") == ["स\u{93f}"]
+}
+
 test "a registered name that's now too long still holds its valid variants" {
   expect blocking("max-length 3\nä = ae", "baer Ann", "bär") == ["bär"]
 }
