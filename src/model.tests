@@ -1,5 +1,6 @@
 // A slow model that lists every variant. It's written from the rules in NOTES.md, and uses none of
 // the program's code.
+import unicode
 
 // A line of the table. One that's one way has two sides.
 pub data Rule { sides: List<Text>, is_one_way: Bool }
@@ -51,11 +52,15 @@ fn World.rewritings(self, name: [Text]) -> List<Text> {
 
 pub fn World.allows_length(self, text: Str) -> Bool { @shortest <= text.char_count() <= @longest }
 
+// True if the text starts and ends as a name may.
+pub fn has_valid_ends(text: Str) -> Bool {
+  starts_with_mark = unicode.category(text.char_list()[0]) is :nonspacing_mark | :spacing_mark
+  not (starts_with_mark or text.starts_with("-") or text.ends_with("-"))
+}
+
 // Lists the valid variants of a name, in order.
 pub fn World.bundle(self, name: Str) -> List<Text> {
-  @rewritings(clusters(name))
-    .filter(text => @allows_length(text) and not text.starts_with("-") and not text.ends_with("-"))
-    .sorted()
+  @rewritings(clusters(name)).filter(text => @allows_length(text) and has_valid_ends(text)).sorted()
 }
 
 pub data Entry { name: Text, owner: Text }

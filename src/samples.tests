@@ -70,10 +70,6 @@ fn some_of(edit rng: Rng, items: [Text], most: Int) -> Text {
   List.filled_by(rng.between(1, most), _ => pick(edit rng, items)).join("")
 }
 
-fn is_name(text: Str) -> Bool {
-  not (text.starts_with("-") or text.ends_with("-") or text.starts_with("\u{93f}"))
-}
-
 // Makes a table of up to 20 lines, each with up to four sides. Its names are made of those sides,
 // and many are variants of the name before, since names that were drawn apart would seldom clash.
 pub fn wide(seed: u64) -> Sample {
@@ -96,7 +92,7 @@ pub fn wide(seed: u64) -> Sample {
   while entries.size < 16 {
     is_fresh = related.is_empty() or rng.chance(0.4)
     name = if is_fresh { some_of(edit rng, parts, 3) } else { pick(edit rng, related) }
-    if not is_name(name) or model.clusters(name).size > 6 {
+    if not model.has_valid_ends(name) or model.clusters(name).size > 6 {
       related.clear()
       continue
     }

@@ -20,7 +20,10 @@ pub fn Problem.message(self) -> Text {
 // Punctuation and signs that some languages spell their domain names with, as Catalan does "l·l".
 const signs: [Char] = ['-', '·', '\u{375}', '\u{5f3}', '\u{5f4}', '\u{f0b}', '〇', '・']
 
-fn is_mark(letter: Char) -> Bool { unicode.category(letter) is :nonspacing_mark | :spacing_mark }
+// True for an accent, a vowel sign or any other mark that needs a letter before it.
+pub fn is_mark(letter: Char) -> Bool {
+  unicode.category(letter) is :nonspacing_mark | :spacing_mark
+}
 
 fn is_allowed(letter: Char) -> Bool {
   if unicode.is_default_ignorable(letter) { return false }

@@ -217,6 +217,12 @@ pub proof fn no_hyphen_at_edge(policy: Policy, name: Spelling, word: [Char]) {
   ends_without_hyphen(policy.table, name, 0, word)
 }
 
+// Nor by one that starts with a mark, which no name may.
+pub proof fn no_mark_at_start(policy: Policy, name: Spelling, word: [Char]) {
+  require not spelling.is_mark(name[0]) and is_valid_variant(policy, name, word)
+  claim not spelling.is_mark(word[0])
+}
+
 // An owner can't lose a spelling because the table grew.
 pub proof fn adding_loses_nothing(current: Policy, proposed: Policy, name: Spelling, word: [Char]) {
   require proposed.limits == current.limits
