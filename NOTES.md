@@ -11,9 +11,9 @@ SPEC.md leaves these open. Each has the answer that the program gives today.
 2. **What does a length limit count?** The characters (Unicode code points) of the spelling as
    people read it. The DNS's own limit of 63 bytes applies to the encoded `xn--` form, which the
    program doesn't work out, so a long accented variant may be counted that the DNS couldn't hold.
-3. **What is a valid spelling?** One that's within the length limits, and neither starts nor ends
-   with a hyphen. The other rules for international names, such as those on mixing directions of
-   writing, aren't applied.
+3. **What is a valid spelling?** One that's within the length limits, has no hyphen at either end,
+   and doesn't start with a mark, such as a vowel sign. The other rules for international names, such
+   as those on mixing directions of writing, aren't applied.
 
 ## Rules that must always hold
 1. A bundle has every valid spelling that the table gives for a name, and no other.

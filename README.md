@@ -22,7 +22,8 @@ A names file has a name on each line, without the registry's ending, and then it
     müller   Müller GmbH
 
 A variant replaces any parts of the name that don't overlap, once each. It's valid if it's within
-the length limits and has no hyphen at either end. NOTES.md has the finer points.
+the length limits, has no hyphen at either end and doesn't start with a mark, such as a vowel sign.
+NOTES.md has the finer points.
 
 ## Commands
 `sizes` counts each name's bundle.
@@ -84,7 +85,8 @@ Two names are *rivals* if they have different owners and share a valid spelling.
 - `impact` tries out a table with just the current and the added substitutions, and the same limits.
   It finds exactly the bundles that gain a spelling, the pairs that become rivals, and the rivals
   that come to share more, with the right counts before and after. No name loses a spelling.
-- A name within the limits is in its own bundle, and no variant gains a hyphen at either end.
+- A name within the limits is in its own bundle, and no variant gains a hyphen at either end, or a
+  mark at its start.
 
 The proofs start from the table, limits and list of names in memory, and stop at the answer that's
 handed to the report. They take "variant" from `rewrites` and `fits` in src/variants.stet, and

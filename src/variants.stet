@@ -14,7 +14,7 @@ spec fn fits(substitution: Substitution, name: [Char], at: Int) -> Bool {
   0 <= at
     and end <= name.size
     and name[at..end] == original
-    and (at > 0 or replacement[0] != '-')
+    and (at > 0 or (replacement[0] != '-' and not spelling.is_mark(replacement[0])))
     and (end < name.size or replacement[replacement.size - 1] != '-')
     and (end == name.size or not ('\u{300}' <= name[end] <= '\u{36f}'))
 }
@@ -44,7 +44,7 @@ fn applies(substitution: Substitution, name: [Char], at: Size) -> Bool {
 
   if at > name.size or not name[at..].starts_with(substitution.original) { return false }
   replacement = substitution.replacement
-  if at == 0 and replacement[0] == '-' { return false }
+  if at == 0 and (replacement[0] == '-' or spelling.is_mark(replacement[0])) { return false }
   end = at + substitution.original.size
   if end == name.size { return replacement[replacement.size - 1] != '-' }
 
