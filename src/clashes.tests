@@ -35,6 +35,12 @@ test "a shared spelling that starts with a vowel sign blocks nobody" {
   expect blocking(rules, "सइ Ann", "सई") == ["स\u{93f}"]
 }
 
+test "a variant whose letters join clashes with the joined name" {
+  expect blocking("max-length 9\nي = ی", "مسی\u{654}ول Ann", "مسئول") == ["مسئول"]
+  expect blocking("max-length 9\n力 = カ", "力\u{3099}ス Ann", "ガス") == ["ガス"]
+  expect blocking("max-length 9\nள = \u{bd7}", "ஒள Ann", "ஔ") == ["ஔ"]
+}
+
 test "a registered name that's now too long still holds its valid variants" {
   expect blocking("max-length 3\nä = ae", "baer Ann", "bär") == ["bär"]
 }

@@ -45,6 +45,12 @@ test "a separate accent stays with its letter" {
   expect size("ẹ\u{301} = é", "ẹ\u{301}") == "2"
 }
 
+test "a spelling whose letters join counts once, and at its joined length" {
+  expect size("ड = र\nड\u{93c} = \u{931}", "ड\u{93c}") == "2"
+  expect size("ड = र", "ड\u{93c}", "max-length 1") == "1"
+  expect size("ड = र", "ड\u{93c}", "min-length 2\nmax-length 2") == "1"
+}
+
 test "a count can be too large for 128 bits" {
   expect size("a = á = à = â = ã", "a".repeat(63))
     == "108420217248550443400745280086994171142578125"
