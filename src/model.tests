@@ -58,9 +58,17 @@ pub fn has_valid_ends(text: Str) -> Bool {
   not (starts_with_mark or text.starts_with("-") or text.ends_with("-"))
 }
 
-// Lists the valid variants of a name, in order.
+fn World.is_valid(self, text: Str) -> Bool { @allows_length(text) and has_valid_ends(text) }
+
+// Lists the valid variants of a name, in order, with all the letters joined that can be.
 pub fn World.bundle(self, name: Str) -> List<Text> {
-  @rewritings(clusters(name)).filter(text => @allows_length(text) and has_valid_ends(text)).sorted()
+  joined = Set.of(@rewritings(clusters(name)).map(text => unicode.nfc(text)))
+  joined.keys().filter(text => @is_valid(text)).sorted()
+}
+
+// Lists the valid variants in which nothing has to be joined or put in order.
+pub fn World.plain_variants(self, name: Str) -> List<Text> {
+  @rewritings(clusters(name)).filter(text => unicode.nfc(text) == text and @is_valid(text))
 }
 
 pub data Entry { name: Text, owner: Text }

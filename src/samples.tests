@@ -1,5 +1,6 @@
 // The inputs on which tests compare the program with the model.
 import random { Rng }
+import unicode
 import ./model { Entry, Rule, World }
 
 // A small world has few letters, so that substitutions often overlap and bundles often meet.
@@ -61,21 +62,38 @@ const scripts: List<List<Text>> = [
   ["吉", "𠮷", "क", "\u{93f}"],
 ]
 
+// Each of these has a mark on a letter that it can't join, and a letter that it can.
+const joining_scripts: List<List<Text>> = [
+  ["ड", "ड\u{93c}", "र", "\u{931}"],
+  ["ی", "ی\u{654}", "ي", "ئ"],
+  ["力", "力\u{3099}", "カ", "ガ"],
+]
+
+// These may meet in any way: they join in twos and threes, across other marks and with accents, and
+// their marks have an order.
+const tangled_scripts: List<List<Text>> = [
+  ["ی", "ي", "\u{654}", "\u{64e}", "\u{651}"],
+  ["ক", "\u{9c7}", "\u{9be}", "\u{9bc}", "\u{9cd}"],
+  ["\u{1100}", "\u{1161}", "\u{11a8}", "가"],
+  ["e", "q", "é", "q\u{5b0}\u{301}", "\u{5b0}", "\u{1dc0}"],
+  ["ಕ", "\u{cc6}", "\u{cc2}", "\u{cd5}"],
+]
+
 pub data Sample { world: World, entries: List<Entry> }
 
 fn pick(edit rng: Rng, items: [Text]) -> Text { items[rng.below(items.size)] }
 
 // Returns from 1 to `most` of the items, joined.
 fn some_of(edit rng: Rng, items: [Text], most: Int) -> Text {
-  List.filled_by(rng.between(1, most), _ => pick(edit rng, items)).join("")
+  unicode.nfc(List.filled_by(rng.between(1, most), _ => pick(edit rng, items)).join(""))
 }
 
 // Makes a table of up to 20 lines, each with up to four sides. Its names are made of those sides,
 // and many are variants of the name before, since names that were drawn apart would seldom clash.
-pub fn wide(seed: u64) -> Sample {
+fn draw(seed: u64, choices: [List<Text>]) -> Sample {
   var rng = random.new(seed)
-  script_count = rng.between(1, scripts.size)
-  letters = rng.sample(scripts, script_count).flat_map(script => script)
+  script_count = rng.between(1, choices.size)
+  letters = rng.sample(choices, script_count).flat_map(script => script)
   var rules = List<Rule>()
   for _ in 0..rng.between(2, letters.size) {
     drawn = List.filled_by(rng.between(2, 4), _ => some_of(edit rng, letters, rng.between(1, 3)))
@@ -103,6 +121,10 @@ pub fn wide(seed: u64) -> Sample {
 
   Sample { world, entries }
 }
+
+pub fn wide(seed: u64) -> Sample { draw(seed, scripts) }
+pub fn joining(seed: u64) -> Sample { draw(seed, joining_scripts) }
+pub fn tangled(seed: u64) -> Sample { draw(seed, tangled_scripts) }
 
 test "wide worlds have what small ones lack, and plenty of clashes" {
   drawn = List.filled_by(20, seed => wide(u64(seed)))

@@ -71,3 +71,25 @@ test "a bundle is the model's in a wide world" (seed: u64) {
   sample = samples.wide(seed)
   for entry in sample.entries.first_items(4) { expect_models_bundle(sample.world, entry.name) }
 }
+
+test "a bundle is the model's where letters join" (seed: u64) {
+  sample = samples.joining(seed)
+  for entry in sample.entries.first_items(4) { expect_models_bundle(sample.world, entry.name) }
+}
+
+// Otherwise one spelling could be counted twice, or be reserved for one owner and given to another.
+test "each spelling in a bundle reads back as itself, however its letters meet" (seed: u64) {
+  set_time_limit(120s)
+  samples.Sample { world, entries } = samples.tangled(seed)
+  rulebook = policy.parse(world.policy_file())
+  for entry in entries {
+    found = bundle(rulebook, spelling.parse_name(entry.name)).first(Int.max_value())
+    for variant in found {
+      expect spelling.parse_name(Text.from_chars(variant)) == variant
+    }
+
+    written = Set.of(found.map(variant => Text.from_chars(variant)))
+    expect written.has_all(Set.of(world.plain_variants(entry.name)))
+    expect Set.of(world.bundle(entry.name)).has_all(written)
+  }
+}
