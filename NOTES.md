@@ -14,10 +14,16 @@ SPEC.md leaves these open. Each has the answer that the program gives today.
 3. **What is a valid spelling?** One that's within the length limits, has no hyphen at either end,
    and doesn't start with a mark, such as a vowel sign. The other rules for international names, such
    as those on mixing directions of writing, aren't applied.
+4. **Should a variant be normalized in full?** Only a substitution and one letter beside it are
+   joined. If a mark stands between the two letters, two marks have to change places, or both letters
+   come from substitutions, there's no variant, and so no clash over it. With `ی = ي`, a `ی` that has
+   both a fatha and a hamza stays as it is, much as `ẹ́` does under `ẹ = e`. An officer who wants such
+   a variant writes a line for the letter with its marks.
 
 ## Rules that must always hold
 1. A bundle has every valid spelling that the table gives for a name, and no other.
-2. A spelling counts once, however many ways the substitutions reach it.
+2. A spelling counts once, however many ways the substitutions reach it, and is in the form that
+   names are read in.
 3. A spelling outside the length limits is never counted, and never blocks anyone.
 4. An application is blocked for a clash only when it shares a valid spelling with another owner's
    name, and that spelling is shown.
@@ -30,8 +36,10 @@ SPEC.md leaves these open. Each has the answer that the program gives today.
 - Neither side of a substitution may be empty, or start with a bare accent.
 - A substitution can't start with the name of a limit, so `min-length=3` is a mistake.
 - An accent from U+0300 to U+036F that has no joined form stays with its letter, so `ẹ = e` doesn't
-  apply to `ẹ́`, though `ẹ́ = é` does. The marks of other scripts are letters in their own right,
-  and a variant isn't normalized again after a substitution.
+  apply to `ẹ́`, though `ẹ́ = é` does. The marks of other scripts are letters in their own right.
+- Where a substitution's letter joins the name's letter next to it, the variant has the joined
+  letter. So `力 = カ` turns `力` with a dakuten into `ガ`. A variant that still isn't in NFKC form
+  isn't valid.
 - Owners are the same if they're spelled the same, apart from spacing and how accents were typed.
   Case matters. Invisible characters, such as a zero-width space or joiner, are dropped, but one that
   changes the direction of text is a mistake.

@@ -85,17 +85,19 @@ Two names are *rivals* if they have different owners and share a valid spelling.
 - `impact` tries out a table with just the current and the added substitutions, and the same limits.
   It finds exactly the bundles that gain a spelling, the pairs that become rivals, and the rivals
   that come to share more, with the right counts before and after. No name loses a spelling.
-- A name within the limits is in its own bundle, and no variant gains a hyphen at either end, or a
-  mark at its start.
+- A normalized name within the limits is in its own bundle, and no variant gains a hyphen at either
+  end, or a mark at its start.
 
 The proofs start from the table, limits and list of names in memory, and stop at the answer that's
-handed to the report. They take "variant" from `rewrites` and `fits` in src/variants.stet, and
+handed to the report. They take "valid variant" from `is_valid_variant` in src/variants.stet, and
 compare spellings and owners code point by code point.
 
 ## What's only tested
 - That this definition of a variant is the one in NOTES.md. Answers are compared with a model that
   lists every variant, on tables of up to 20 lines, with groups such as `a = b = c`, separate accents
   and several scripts.
+- Which letters are marks, which spellings are normalized, and joining a substitution's letter to its
+  neighbor. So it's only tested that one spelling never comes in two encodings.
 - Reading the files and the command line, and normalizing names and owners.
 - Passing what was read to the proved code, wording the reports, and the exit codes. What each
   command prints is compared with the model too.

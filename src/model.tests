@@ -58,17 +58,32 @@ pub fn has_valid_ends(text: Str) -> Bool {
   not (starts_with_mark or text.starts_with("-") or text.ends_with("-"))
 }
 
-fn World.is_valid(self, text: Str) -> Bool { @allows_length(text) and has_valid_ends(text) }
+fn World.is_valid(self, text: Str) -> Bool {
+  @allows_length(text) and has_valid_ends(text) and unicode.nfc(text) == text
+}
 
-// Lists the valid variants of a name, in order, with all the letters joined that can be.
+fn join_neighbors(text: Str) -> Text {
+  var letters = List<Char>()
+  for char in text.chars {
+    if letters.last() is some(last) and unicode.compose_chars(last, char) is some(joined) {
+      letters[letters.size - 1] = joined
+    } else {
+      letters.push(char)
+    }
+  }
+
+  Text.from_chars(letters)
+}
+
+// Lists the valid variants of a name, in order.
 pub fn World.bundle(self, name: Str) -> List<Text> {
-  joined = Set.of(@rewritings(clusters(name)).map(text => unicode.nfc(text)))
+  joined = Set.of(@rewritings(clusters(name)).map(text => join_neighbors(text)))
   joined.keys().filter(text => @is_valid(text)).sorted()
 }
 
-// Lists the valid variants in which nothing has to be joined or put in order.
+// Lists the valid variants in which nothing has to be joined.
 pub fn World.plain_variants(self, name: Str) -> List<Text> {
-  @rewritings(clusters(name)).filter(text => unicode.nfc(text) == text and @is_valid(text))
+  @rewritings(clusters(name)).filter(text => @is_valid(text))
 }
 
 pub data Entry { name: Text, owner: Text }

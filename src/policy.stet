@@ -1,9 +1,27 @@
 // The policy officer's substitution table and length limits, and the file that holds them.
 import unicode
+import ./joining
 import ./spelling { Spelling }
 
 // `original` in a name may be written as `replacement` in a variant.
 pub data Substitution { original: Spelling, replacement: Spelling }
+
+// Returns the substitution, and a longer one for each neighbor that would join what it writes. So
+// "力 -> カ" also turns "力" with a dakuten into "ガ".
+fn Substitution.with_joined_forms(self) -> List<Substitution> {
+  before = joining.partners_before(@replacement[0])
+    .map(letter => ([letter].list() + @original, [letter].list() + @replacement))
+  after = joining.partners_after(@replacement[@replacement.size - 1])
+    .map(letter => (@original + [letter], @replacement + [letter]))
+  var forms: List<Substitution> = [self]
+  for (original, written) in before + after {
+    // If the neighbor joins the original too, no name has the two apart.
+    if joining.normalize(original) != original { continue }
+    forms.push(Substitution { original, replacement: joining.normalize(written) })
+  }
+
+  forms
+}
 
 // The shortest and longest valid spellings, in letters.
 pub data Limits { shortest: Int, longest: Int } where 1 <= shortest <= longest
@@ -101,7 +119,7 @@ pub fn parse_substitutions(text: Str) -> List<Substitution> {
   }
 
   if is_one_way {
-    return [Substitution { original: sides[0], replacement: sides[1] }]
+    return Substitution { original: sides[0], replacement: sides[1] }.with_joined_forms()
   }
 
   var substitutions = List<Substitution>()
@@ -111,7 +129,7 @@ pub fn parse_substitutions(text: Str) -> List<Substitution> {
     }
   }
 
-  substitutions
+  substitutions.flat_map(each => each.with_joined_forms())
 }
 
 // What has been read of a policy file so far.

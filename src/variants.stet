@@ -1,6 +1,7 @@
 // Builds the automaton for a name's bundle: all of its valid variants.
 import big { Nat }
 import ./automaton { Automaton, Move, Walk }
+import ./joining
 import ./listing { is_count }
 import ./policy { Policy, Substitution, Table }
 import ./spelling { Spelling }
@@ -37,6 +38,7 @@ pub spec fn rewrites(table: Table, name: [Char], at: Int, word: [Char]) -> Bool 
 pub spec fn is_valid_variant(policy: Policy, name: [Char], word: [Char]) -> Bool {
   policy.limits.shortest <= word.size <= policy.limits.longest
     and rewrites(policy.table, name, 0, word)
+    and joining.is_normal(word)
 }
 
 fn applies(substitution: Substitution, name: [Char], at: Size) -> Bool {
@@ -158,7 +160,10 @@ spec fn Variants.any_finishes(self, cursors: [Cursor], word: [Char]) -> Bool {
 Variants is Walk {
   Place = Prefix
 
-  spec fn spells(self, word: [Char]) -> Bool { is_valid_variant(@policy, @name, word) }
+  spec fn spells(self, word: [Char]) -> Bool {
+    @policy.limits.shortest <= word.size <= @policy.limits.longest
+      and rewrites(@policy.table, @name, 0, word)
+  }
 
   spec fn finishes(self, place: Prefix, word: [Char]) -> Bool {
     @policy.limits.shortest <= place.length + word.size <= @policy.limits.longest
@@ -187,7 +192,7 @@ Variants is Walk {
 pub fn bundle(policy: Policy, name: Spelling) -> Automaton {
   claim every word: List<Char> { result.accepts(word) == is_valid_variant(policy, name, word) }
 
-  automaton.build(Variants { policy, name })
+  joining.keep_normal(automaton.build(Variants { policy, name }))
 }
 
 // True if the name has exactly `size` distinct valid variants.
@@ -205,7 +210,7 @@ pub fn bundle_size(policy: Policy, name: Spelling) -> Nat {
 
 // An owner can't be left without the very name that was registered.
 pub proof fn name_is_in_its_bundle(policy: Policy, name: Spelling) {
-  require policy.limits.allows(name.size)
+  require policy.limits.allows(name.size) and joining.is_normal(name)
   claim is_valid_variant(policy, name, name)
 }
 

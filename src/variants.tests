@@ -51,6 +51,19 @@ test "a spelling whose letters join counts once, and at its joined length" {
   expect size("ड = र", "ड\u{93c}", "min-length 2\nmax-length 2") == "1"
 }
 
+test "a variant that needs more than one join of neighbors takes a line of its own" {
+  (rule, name, own_line) = each(
+    ("力 -> ی\u{654}", "力\u{3099}", "力\u{3099} -> ی\u{3099}\u{654}"),  // Two marks change places.
+    ("ی -> ي", "ی\u{64e}\u{654}", "ی\u{64e}\u{654} -> ئ\u{64e}"),        // A mark comes between.
+  )
+  expect size(rule, name) == "1"
+  expect size("{rule}\n{own_line}", name) == "2"
+}
+
+test "two substitutions aren't made together if what they write would join" {
+  expect size("ی -> ي\n\u{655} -> \u{654}", "ی\u{655}") == "3"
+}
+
 test "a count can be too large for 128 bits" {
   expect size("a = á = à = â = ã", "a".repeat(63))
     == "108420217248550443400745280086994171142578125"
