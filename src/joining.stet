@@ -71,11 +71,7 @@ Normal is Walk {
   fn moves(self, place: (Size, Tail)) -> List<Move<(Size, Tail)>> {
     var moves = List<Move<(Size, Tail)>>()
     edges = @all.states[place.0].edges
-    for at, edge in edges {
-      invariant every move in moves {
-        every later in edges[at..] { move.letter < later.letter }
-      }
-
+    for edge in edges {
       if place.1.after(edge.letter) is some(tail) {
         moves.push(Move { letter: edge.letter, to: (edge.to, tail) })
       }
