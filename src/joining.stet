@@ -25,7 +25,7 @@ fn is_ordered_mark(letter: Char) -> Bool {
 }
 
 // All of a normal spelling that the next letter could disturb: its last letter that isn't an
-// ordered mark, and the last mark after that.
+// ordered mark, and the first of the highest-ranking marks after that.
 data Tail { base: Char, mark: Char? = none }
 
 // Nothing joins a space.
@@ -40,7 +40,11 @@ fn Tail.after(self, letter: Char) -> Tail? {
   if stands_alone(letter) { return Tail { base: letter } }
   text = if @mark is some(mark) { "{@base}{mark}{letter}" } else { "{@base}{letter}" }
   if unicode.nfc(text) != text { return none }
-  if is_ordered_mark(letter) { Tail { base: @base, mark: letter } } else { Tail { base: letter } }
+  if not is_ordered_mark(letter) { return Tail { base: letter } }
+
+  // The earlier of two marks of one rank is kept, since it may be all that stops the later joining.
+  if @mark is some(mark) and unicode.nfd("{letter}{mark}") == "{letter}{mark}" { return self }
+  Tail { base: @base, mark: letter }
 }
 
 spec fn Tail.stays_normal(self, word: [Char]) -> Bool {
