@@ -13,12 +13,21 @@ SPEC.md leaves these open. Each has the answer that the program gives today.
    program doesn't work out, so a long accented variant may be counted that the DNS couldn't hold.
 3. **What is a valid spelling?** One that's within the length limits, has no hyphen at either end,
    and doesn't start with a mark, such as a vowel sign. The other rules for international names, such
-   as those on mixing directions of writing, aren't applied.
+   as those on mixing directions of writing, aren't applied. Nor is a variant dropped for having `--`
+   as its third and fourth letters, so one that starts with `xn--` counts and can block an applicant,
+   though it would be refused as a name.
 4. **Should a variant be normalized in full?** Only a substitution and one letter beside it are
    joined. If a mark stands between the two letters, two marks have to change places, or both letters
    come from substitutions, there's no variant, and so no clash over it. With `ی = ي`, a `ی` that has
    both a fatha and a hamza stays as it is, much as `ẹ́` does under `ẹ = e`. An officer who wants such
    a variant writes a line for the letter with its marks.
+5. **May a comment follow an owner?** No. `#` can be part of an owner, as in `Customer #12`. So
+   `bär Ann # renewed` belongs to "Ann # renewed", and blocks Ann. The policy file does allow a comment
+   at the end of a line, and the names file could too, if no owner needs a `#`.
+6. **Should a name be refused for being too costly to count?** It isn't. With a table whose
+   substitutions overlap heavily, a name that's made for the purpose can take over a minute and gigabytes
+   (README.md has an example). Once it's registered, every run has to build its bundle. A limit on the
+   size of an automaton would stop that, but would turn away names that the spec allows.
 
 ## Rules that must always hold
 1. A bundle has every valid spelling that the table gives for a name, and no other.

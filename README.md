@@ -16,14 +16,15 @@ A policy file has the length limits and the substitution table. `max-length` is 
     ß -> ss       # one way only
     o = ó = ò     # each may replace any other
 
-A names file has a name on each line, without the registry's ending, and then its owner.
+A names file has a name on each line, without the registry's ending, and then its owner. The owner
+is the whole rest of the line, so a comment needs a line of its own.
 
     # A comment
     müller   Müller GmbH
 
 A variant replaces any parts of the name that don't overlap, once each. It's valid if it's within
 the length limits, has no hyphen at either end and doesn't start with a mark, such as a vowel sign.
-NOTES.md has the finer points.
+NOTES.md has the finer points, including what happens when its letters join.
 
 ## Commands
 `sizes` counts each name's bundle.
@@ -63,11 +64,14 @@ NOTES.md has the finer points.
 
 A clash shows its first three spellings, or N with `--show N`. The exit code is 1 if `clashes` finds
 one, `check` doesn't allow the name or `impact` finds a new clash. It's 2 for bad input, 3 if output
-was lost, and otherwise 0.
+was lost, and otherwise 0. A script that passes on other people's applications should write
+`check -- POLICY NAMES NAME OWNER`, or a name or an owner of `-h` would print the help and exit with 0.
 
 With a German table and a million names, the commands take from 2 to 17 seconds on four cores, and
-up to 500 MB. The cost follows the size of the automata. A contrived table, where one letter has a
-dozen replacements that overlap each other, can take seconds and gigabytes for a single long name.
+up to 500 MB. The cost follows the size of the automata, which can grow exponentially with the
+length of a name if substitutions overlap heavily. With just `o = oo = ou = u` and `u = uu = w`, one
+name of 63 mixed `o`s and `u`s took 17 seconds and 2.8 GB to count, and `clashes` on two such names
+hadn't finished in a minute.
 
 ## What's proved
 These hold for every table, limits and names, once they've been read, whenever a run gives an answer.
