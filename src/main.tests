@@ -77,6 +77,28 @@ test "an invisible character doesn't turn an owner into their own rival" with sc
   })
 }
 
+test "a comment after an owner is a mistake, and doesn't make another owner" with scenarios {
+  message = "an owner can't have # as a word: in a names file, a comment needs a line of its own"
+  with_example(() => {
+    write_file("x", "# Renewed in May\nbär Ann # renewed\n")
+    expect run_command("check policy x baer Ann") == refusal("x:2: {message}")
+    expect run_command("check policy names mär 'Customer # 12'")
+      == refusal("the application: {message}")
+  })
+}
+
+test "a # that's part of a longer word is part of the owner" with scenarios {
+  expected = """
+    1 clash among 4 names.
+      bär (Customer #12) and baer (Customer #13) share 2 spellings: baer, bär
+
+    """
+  with_example(() => {
+    write_file("x", "bär Customer #12\nbaer Customer #13\nmär C# Ltd\nmaer C# Ltd\n")
+    expect run_command("clashes policy x") == CommandResult { exit_code: 1, stdout: expected }
+  })
+}
+
 test "an application has to be a valid name" with scenarios {
   with_example(() => {
     too_short = "Refused: öl (Eve) has 2 letters, and a name must have 3 to 20.\n"
