@@ -52,3 +52,36 @@ test "owners that print the same are the same, wherever something invisible is p
     expect parse("bar {char}") fails Mistake { .. }
   }
 }
+
+// The parts of an owner. Some gaps and some words have a character that isn't seen.
+table Word    | typed: Str        | printed: Str {
+  plain       | "Ann"             | "Ann"
+  hash        | "#"               | "#"
+  padded_hash | "\u{200b}#\u{ad}" | "#"
+  number      | "#12"             | "#12"
+  sharp       | "C#"              | "C#"
+  two_hashes  | "#\u{200b}#"      | "##"
+}
+
+table Gap | typed: Str {
+  space   | " "
+  tab     | "\t"
+  wide    | "\u{3000}"
+  mixed   | "\u{a0}\u{200b} "
+}
+
+test "an owner is read whole, unless a comment could start anywhere in it" (
+  first: (Gap, Word),
+  rest: List<(Gap, Word)>,
+) {
+  parts = [first].list() + rest.first_items(4)
+  typed = parts.map(((gap, word)) => "{gap.typed}{word.typed}").join("")
+  words = parts.map(((_, word)) => word.printed)
+  if words.has("#") {
+    expect parse("foo Ann\nbar{typed}") fails Mistake { line: some(2), .. }
+    expect Registration.parse("bar", typed) fails Mistake { .. }
+  } else {
+    expect listed("bar{typed}") == "bar ({words.join(" ")})"
+    expect Registration.parse("bar", typed).owner == words.join(" ")
+  }
+}
