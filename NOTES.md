@@ -21,10 +21,7 @@ SPEC.md leaves these open. Each has the answer that the program gives today.
    come from substitutions, there's no variant, and so no clash over it. With `ی = ي`, a `ی` that has
    both a fatha and a hamza stays as it is, much as `ẹ́` does under `ẹ = e`. An officer who wants such
    a variant writes a line for the letter with its marks.
-5. **May a comment follow an owner?** No. `#` can be part of an owner, as in `Customer #12`. So
-   `bär Ann # renewed` belongs to "Ann # renewed", and blocks Ann. The policy file does allow a comment
-   at the end of a line, and the names file could too, if no owner needs a `#`.
-6. **Should a name be refused for being too costly to count?** It isn't. With a table whose
+5. **Should a name be refused for being too costly to count?** It isn't. With a table whose
    substitutions overlap heavily, a name that's made for the purpose can take over a minute and gigabytes
    (README.md has an example). Once it's registered, every run has to build its bundle. A limit on the
    size of an automaton would stop that, but would turn away names that the spec allows.

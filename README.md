@@ -17,7 +17,9 @@ A policy file has the length limits and the substitution table. `max-length` is 
     o = ó = ò     # each may replace any other
 
 A names file has a name on each line, without the registry's ending, and then its owner. The owner
-is the whole rest of the line, so a comment needs a line of its own.
+is the whole rest of the line, so a comment needs a line of its own. An owner that has `#` as a word
+of its own is a mistake, here or in an application. A `#` in a longer word, as in `Customer #12` or
+`C# Ltd`, is part of the owner, so `#renewed` after an owner is no comment.
 
     # A comment
     müller   Müller GmbH

@@ -25,6 +25,13 @@ fn parse_owner(text: Str) -> Text {
     fail Mistake { message: "an owner can't have a control character" }
   }
 
+  // There's no telling a comment, as in "Ann # renewed", from an owner such as "Customer # 12".
+  if owner.words().has("#") {
+    fail Mistake {
+      message: "an owner can't have # as a word: in a names file, a comment needs a line of its own",
+    }
+  }
+
   owner
 }
 
