@@ -99,6 +99,51 @@ test "a # that's part of a longer word is part of the owner" with scenarios {
   })
 }
 
+test "a spelling that starts with xn-- blocks nobody" with scenarios {
+  with_example(() => {
+    write_file("policy", "max-length 63\ny -> x\nz -> x\n")
+    write_file("names", "yn--abc Ann\n")
+    expect run_command("check policy names zn--abc Eve")
+      == CommandResult { stdout: "Allowed: zn--abc (Eve) would reserve 1 spelling.\n" }
+    write_file("names", "yn--abc Ann\nzn--abc Eve\n")
+    expect run_command("clashes policy names")
+      == CommandResult { stdout: "0 clashes among 2 names.\n" }
+  })
+}
+
+test "a spelling that starts with xn-- isn't counted, whatever wrote it" with scenarios {
+  expected = """
+    Name     Owner  Spellings
+    xn-bär   Ann            2
+    axn-bär  Bob            4
+    ksn-b    Eve            3
+    ab-cd    Eve            2
+
+    """
+  with_example(() => {
+    write_file("policy", "max-length 63\n- -> --\nä = ae\nks -> x\n")
+    write_file("names", "xn-bär Ann\naxn-bär Bob\nksn-b Eve\nab-cd Eve\n")
+    expect run_command("sizes policy names") == CommandResult { stdout: expected }
+  })
+}
+
+test "a spelling that starts with xn-- is no part of an impact" with scenarios {
+  expected = """
+    Bundles that grow: 2 of 4
+      yn-abc (Ann) from 2 to 3 spellings
+      zn-abc (Bob) from 2 to 3 spellings
+    New clashes: 0
+    Existing clashes that grow: 1
+      yn-abc (Ann) and zn-abc (Bob) from 2 to 3 spellings: xn-abc, yn-abc, zn-abc
+
+    """
+  with_example(() => {
+    write_file("policy", "max-length 63\ny = z\n")
+    write_file("names", "yn--abc Ann\nzn--abc Bob\nyn-abc Ann\nzn-abc Bob\n")
+    expect run_command("impact policy names 'x = y = z'") == CommandResult { stdout: expected }
+  })
+}
+
 test "an application has to be a valid name" with scenarios {
   with_example(() => {
     too_short = "Refused: öl (Eve) has 2 letters, and a name must have 3 to 20.\n"
