@@ -98,6 +98,12 @@ test "a register's clashes are the model's where letters join" (seed: u64) {
   expect clashes_in(sample.world, sample.entries) == sample.world.clashes(sample.entries)
 }
 
+test "a register's clashes are the model's where variants look encoded" (seed: u64) {
+  set_time_limit(120s)
+  sample = samples.nearly_encoded(seed)
+  expect clashes_in(sample.world, sample.entries) == sample.world.clashes(sample.entries)
+}
+
 test "no clash is missed when every short name is taken" (small: samples.SmallWorld) {
   set_time_limit(120s)
   (world, entries) = (small.world(), samples.crowded_register())

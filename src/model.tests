@@ -55,7 +55,7 @@ pub fn World.allows_length(self, text: Str) -> Bool { @shortest <= text.char_cou
 // True if the text starts and ends as a name may.
 pub fn has_valid_ends(text: Str) -> Bool {
   starts_with_mark = unicode.category(text.char_list()[0]) is :nonspacing_mark | :spacing_mark
-  not (starts_with_mark or text.starts_with("-") or text.ends_with("-"))
+  not (starts_with_mark or text.starts_with("xn--") or text.starts_with("-") or text.ends_with("-"))
 }
 
 fn World.is_valid(self, text: Str) -> Bool {

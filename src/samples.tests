@@ -79,6 +79,9 @@ const tangled_scripts: List<List<Text>> = [
   ["ಕ", "\u{cc6}", "\u{cc2}", "\u{cd5}"],
 ]
 
+// These often come together as "xn--", at the start of a variant or later on.
+const encoded_scripts: List<List<Text>> = [["x", "n", "-", "xn", "xn-", "n--", "-x"]]
+
 pub data Sample { world: World, entries: List<Entry> }
 
 fn pick(edit rng: Rng, items: [Text]) -> Text { items[rng.below(items.size)] }
@@ -125,6 +128,7 @@ fn draw(seed: u64, choices: [List<Text>]) -> Sample {
 pub fn wide(seed: u64) -> Sample { draw(seed, scripts) }
 pub fn joining(seed: u64) -> Sample { draw(seed, joining_scripts) }
 pub fn tangled(seed: u64) -> Sample { draw(seed, tangled_scripts) }
+pub fn nearly_encoded(seed: u64) -> Sample { draw(seed, encoded_scripts) }
 
 test "wide worlds have what small ones lack, and plenty of clashes" {
   drawn = List.filled_by(20, seed => wide(u64(seed)))

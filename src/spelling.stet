@@ -46,13 +46,22 @@ pub fn parse_part(text: Str) -> Spelling {
   letters
 }
 
+// How a name starts when it's in the DNS's encoded form.
+pub const encoded_prefix: [Char] = ['x', 'n', '-', '-']
+
+// Returns why a spelling could only be part of a name, or none if it could be a whole one.
+pub fn problem_as_name(name: Spelling) -> Problem? {
+  if is_mark(name[0]) { return :leading_mark }
+  if name[0] == '-' or name[name.size - 1] == '-' { return :hyphen_at_edge }
+
+  // Taken as plain letters, an encoded name would hide its clashes.
+  if name.starts_with(encoded_prefix) { return :encoded }
+  none
+}
+
 // Reads a whole name.
 pub fn parse_name(text: Str) -> Spelling {
   name = parse_part(text)
-  if is_mark(name[0]) { fail Problem.leading_mark }
-  if name[0] == '-' or name[name.size - 1] == '-' { fail Problem.hyphen_at_edge }
-
-  // Taken as plain letters, an encoded name would hide its clashes.
-  if name.starts_with(['x', 'n', '-', '-']) { fail Problem.encoded }
+  if problem_as_name(name) is some(problem) { fail problem }
   name
 }

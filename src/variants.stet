@@ -228,6 +228,15 @@ pub proof fn no_mark_at_start(policy: Policy, name: Spelling, word: [Char]) {
   claim not spelling.is_mark(word[0])
 }
 
+// Nor by any other that fails the check which names are put to, whatever rules that comes to have.
+pub proof fn variant_could_be_a_name(policy: Policy, name: Spelling, word: Spelling) {
+  require spelling.problem_as_name(name) is none and is_valid_variant(policy, name, word)
+  claim spelling.problem_as_name(word) is none
+
+  no_hyphen_at_edge(policy, name, word)
+  no_mark_at_start(policy, name, word)
+}
+
 // An owner can't lose a spelling because the table grew.
 pub proof fn adding_loses_nothing(current: Policy, proposed: Policy, name: Spelling, word: [Char]) {
   require proposed.limits == current.limits

@@ -90,10 +90,15 @@ test "a bundle is the model's where letters join" (seed: u64) {
   for entry in sample.entries.first_items(4) { expect_models_bundle(sample.world, entry.name) }
 }
 
+test "a bundle is the model's where variants look encoded" (seed: u64) {
+  sample = samples.nearly_encoded(seed)
+  for entry in sample.entries.first_items(4) { expect_models_bundle(sample.world, entry.name) }
+}
+
 // Otherwise one spelling could be counted twice, or be reserved for one owner and given to another.
 test "each spelling in a bundle reads back as itself, however its letters meet" (seed: u64) {
   set_time_limit(120s)
-  samples.Sample { world, entries } = samples.tangled(seed)
+  samples.Sample { world, entries } = each(samples.tangled(seed), samples.nearly_encoded(seed))
   rulebook = policy.parse(world.policy_file())
   for entry in entries {
     found = bundle(rulebook, spelling.parse_name(entry.name)).first(Int.max_value())
