@@ -11,17 +11,12 @@ SPEC.md leaves these open. Each has the answer that the program gives today.
 2. **What does a length limit count?** The characters (Unicode code points) of the spelling as
    people read it. The DNS's own limit of 63 bytes applies to the encoded `xn--` form, which the
    program doesn't work out, so a long accented variant may be counted that the DNS couldn't hold.
-3. **What is a valid spelling?** One that's within the length limits, has no hyphen at either end,
-   and doesn't start with a mark, such as a vowel sign. The other rules for international names, such
-   as those on mixing directions of writing, aren't applied. Nor is a variant dropped for having `--`
-   as its third and fourth letters, so one that starts with `xn--` counts and can block an applicant,
-   though it would be refused as a name.
-4. **Should a variant be normalized in full?** Only a substitution and one letter beside it are
+3. **Should a variant be normalized in full?** Only a substitution and one letter beside it are
    joined. If a mark stands between the two letters, two marks have to change places, or both letters
    come from substitutions, there's no variant, and so no clash over it. With `ی = ي`, a `ی` that has
    both a fatha and a hamza stays as it is, much as `ẹ́` does under `ẹ = e`. An officer who wants such
    a variant writes a line for the letter with its marks.
-5. **Should a name be refused for being too costly to count?** It isn't. With a table whose
+4. **Should a name be refused for being too costly to count?** It isn't. With a table whose
    substitutions overlap heavily, a name that's made for the purpose can take over a minute and gigabytes
    (README.md has an example). Once it's registered, every run has to build its bundle. A limit on the
    size of an automaton would stop that, but would turn away names that the spec allows.
@@ -35,10 +30,14 @@ SPEC.md leaves these open. Each has the answer that the program gives today.
    name, and that spelling is shown.
 5. No clash between two owners is missed.
 6. Counts are exact however large they are, and come without listing the spellings.
+7. Every spelling that's counted or shown would itself be accepted as a name, unchanged.
 
 ## Other rules
 - Names and substitutions are read in lower case and in Unicode's NFKC form. They may have letters,
   digits, marks, hyphens and a few signs such as Catalan's `·`. A dot or the `xn--` form is refused.
+- A variant that starts with `xn--` isn't valid, whichever substitutions wrote those letters. `xn--`
+  later in a spelling is fine, and so is `ab--cd`. The other rules for international names, such as
+  those on mixing directions of writing, aren't applied.
 - Neither side of a substitution may be empty, or start with a bare accent.
 - A substitution can't start with the name of a limit, so `min-length=3` is a mistake.
 - An accent from U+0300 to U+036F that has no joined form stays with its letter, so `ẹ = e` doesn't

@@ -25,8 +25,8 @@ of its own is a mistake, here or in an application. A `#` in a longer word, as i
     müller   Müller GmbH
 
 A variant replaces any parts of the name that don't overlap, once each. It's valid if it's within
-the length limits, has no hyphen at either end and doesn't start with a mark, such as a vowel sign.
-NOTES.md has the finer points, including what happens when its letters join.
+the length limits, has no hyphen at either end, and starts neither with `xn--` nor with a mark, such
+as a vowel sign. NOTES.md has the finer points, including what happens when its letters join.
 
 ## Commands
 `sizes` counts each name's bundle.
@@ -91,8 +91,8 @@ Two names are *rivals* if they have different owners and share a valid spelling.
 - `impact` tries out a table with just the current and the added substitutions, and the same limits.
   It finds exactly the bundles that gain a spelling, the pairs that become rivals, and the rivals
   that come to share more, with the right counts before and after. No name loses a spelling.
-- A normalized name within the limits is in its own bundle, and no variant gains a hyphen at either
-  end, or a mark at its start.
+- A name that was accepted, and is normalized and within the limits, is in its own bundle. None of
+  its variants has a hyphen at either end, or starts with a mark or `xn--`.
 
 The proofs start from the table, limits and list of names in memory, and stop at the answer that's
 handed to the report. They take "valid variant" from `is_valid_variant` in src/variants.stet, and

@@ -4,7 +4,7 @@ import ./automaton { Automaton, Move, Walk }
 import ./joining
 import ./listing { is_count }
 import ./policy { Policy, Substitution, Table }
-import ./spelling { Spelling }
+import ./spelling { Spelling, encoded_prefix }
 
 part proofs/variants
 
@@ -38,6 +38,7 @@ pub spec fn rewrites(table: Table, name: [Char], at: Int, word: [Char]) -> Bool 
 pub spec fn is_valid_variant(policy: Policy, name: [Char], word: [Char]) -> Bool {
   policy.limits.shortest <= word.size <= policy.limits.longest
     and rewrites(policy.table, name, 0, word)
+    and not encoded_prefix.is_prefix_of(word)
     and joining.is_normal(word)
 }
 
@@ -110,7 +111,15 @@ fn Cursor.moves(self, table: Table, name: [Char]) -> List<Move<Cursor>> {
 
 // Every way to have written the same `length` letters. Following them together is what makes a
 // spelling count once. The cursors are sorted, so that the same ones make an equal place.
-data Prefix { length: Size, cursors: List<Cursor> }
+// `looks_encoded` is true while the letters are the start of "xn--".
+data Prefix { length: Size, cursors: List<Cursor>, looks_encoded: Bool }
+
+// True if the prefix and then `word` would start with "xn--".
+spec fn Prefix.becomes_encoded(self, word: [Char]) -> Bool {
+  @looks_encoded and @length <= encoded_prefix.size and encoded_prefix[@length..].is_prefix_of(word)
+}
+
+fn Prefix.is_encoded(self) -> Bool { @looks_encoded and @length == encoded_prefix.size }
 
 type Variants { policy: read Policy, name: [Char] }
 
@@ -163,27 +172,31 @@ Variants is Walk {
   spec fn spells(self, word: [Char]) -> Bool {
     @policy.limits.shortest <= word.size <= @policy.limits.longest
       and rewrites(@policy.table, @name, 0, word)
+      and not encoded_prefix.is_prefix_of(word)
   }
 
   spec fn finishes(self, place: Prefix, word: [Char]) -> Bool {
     @policy.limits.shortest <= place.length + word.size <= @policy.limits.longest
       and @any_finishes(place.cursors, word)
+      and not place.becomes_encoded(word)
   }
 
   fn start(self) -> Prefix {
-    Prefix { length: 0, cursors: [Cursor { at: 0, pending: [] }] }
+    Prefix { length: 0, cursors: [Cursor { at: 0, pending: [] }], looks_encoded: true }
   }
 
   fn is_end(self, place: Prefix) -> Bool {
     @policy.limits.allows(place.length)
+      and not place.is_encoded()
       and place.cursors.any(cursor => cursor.at == @name.size and cursor.pending.is_empty())
   }
 
   fn moves(self, place: Prefix) -> List<Move<Prefix>> {
-    if place.length >= @policy.limits.longest { return [] }
+    if place.length >= @policy.limits.longest or place.is_encoded() { return [] }
     moves = @all_moves(place.cursors)
     letters_of(moves).map(letter => {
-      to = Prefix { length: place.length + 1, cursors: cursors_after(moves, letter) }
+      looks_encoded = place.looks_encoded and encoded_prefix.get(place.length) == letter
+      to = Prefix { length: place.length + 1, cursors: cursors_after(moves, letter), looks_encoded }
       Move { letter, to }
     })
   }
@@ -211,6 +224,7 @@ pub fn bundle_size(policy: Policy, name: Spelling) -> Nat {
 // An owner can't be left without the very name that was registered.
 pub proof fn name_is_in_its_bundle(policy: Policy, name: Spelling) {
   require policy.limits.allows(name.size) and joining.is_normal(name)
+  require not encoded_prefix.is_prefix_of(name)
   claim is_valid_variant(policy, name, name)
 }
 
