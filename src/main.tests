@@ -144,6 +144,29 @@ test "a spelling that starts with xn-- is no part of an impact" with scenarios {
   })
 }
 
+const overlapping_policy = "max-length 63\no = oo = ou = u\nu = uu = w\n"
+const costly_name = "oouuuououuoooooouuuuuouoououuouuuuuouuooooouoooouououoouuooouou"
+
+test "an application that's too costly to count gets no verdict" with scenarios {
+  set_time_limit(120s)
+  with_example(() => {
+    write_file("policy", overlapping_policy)
+    write_file("names", "tokyo Ann\n")
+    expect run_command("check policy names {costly_name} Eve")
+      == refusal("{costly_name} is too costly to count")
+  })
+}
+
+test "a shorter name under the same table gets its exact count" with scenarios {
+  name = "oououuuuoououuouuoouoooououoou"
+  stdout = "Allowed: {name} (Eve) would reserve 782,906,435,093,340,906 spellings.\n"
+  with_example(() => {
+    write_file("policy", overlapping_policy)
+    write_file("names", "tokyo Ann\n")
+    expect run_command("check policy names {name} Eve") == CommandResult { stdout }
+  })
+}
+
 test "an application has to be a valid name" with scenarios {
   with_example(() => {
     too_short = "Refused: öl (Eve) has 2 letters, and a name must have 3 to 20.\n"
