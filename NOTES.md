@@ -16,10 +16,6 @@ SPEC.md leaves these open. Each has the answer that the program gives today.
    come from substitutions, there's no variant, and so no clash over it. With `ی = ي`, a `ی` that has
    both a fatha and a hamza stays as it is, much as `ẹ́` does under `ẹ = e`. An officer who wants such
    a variant writes a line for the letter with its marks.
-4. **Should a name be refused for being too costly to count?** It isn't. With a table whose
-   substitutions overlap heavily, a name that's made for the purpose can take over a minute and gigabytes
-   (README.md has an example). Once it's registered, every run has to build its bundle. A limit on the
-   size of an automaton would stop that, but would turn away names that the spec allows.
 
 ## Rules that must always hold
 1. A bundle has every valid spelling that the table gives for a name, and no other.
@@ -31,6 +27,7 @@ SPEC.md leaves these open. Each has the answer that the program gives today.
 5. No clash between two owners is missed.
 6. Counts are exact however large they are, and come without listing the spellings.
 7. Every spelling that's counted or shown would itself be accepted as a name, unchanged.
+8. A run gives its whole, exact report, or gives none and says why. No name is skipped or estimated.
 
 ## Other rules
 - Names and substitutions are read in lower case and in Unicode's NFKC form. They may have letters,
@@ -56,3 +53,9 @@ SPEC.md leaves these open. Each has the answer that the program gives today.
 - A file's lines end with LF or CR LF. Any other line break in the middle of a line, such as a bare
   CR or U+2028, is a mistake, even in a comment.
 - A mistake in a file stops the run, and no report is printed.
+- Only the work that a run needs is held to the limit. `sizes` compares no names, `clashes` and
+  `impact` compare just the pairs that the index can't rule out, and `check` compares the application
+  with each name of another owner. So a registered name that's too costly stops `check` for everyone
+  but its owner, until it's removed or the table is changed.
+- `impact` is refused if a name or a pair is too costly under either table.
+- If several names or pairs are too costly, the message gives one, and the same one on every run.

@@ -2,7 +2,7 @@
 
 Counts the spellings that a domain registry must reserve with each name (its *bundle*), and finds
 the ones that two owners claim. It builds a deterministic automaton for each bundle and counts the
-paths through it, so a bundle of any size is counted exactly without being listed.
+paths through it, so even a huge bundle is counted exactly without being listed.
 
 Build it with `stet build -o tmp/variants`.
 
@@ -65,15 +65,29 @@ as a vowel sign. NOTES.md has the finer points, including what happens when its 
     Existing clashes that grow: 0
 
 A clash shows its first three spellings, or N with `--show N`. The exit code is 1 if `clashes` finds
-one, `check` doesn't allow the name or `impact` finds a new clash. It's 2 for bad input, 3 if output
-was lost, and otherwise 0. A script that passes on other people's applications should write
-`check -- POLICY NAMES NAME OWNER`, or a name or an owner of `-h` would print the help and exit with 0.
+one, `check` doesn't allow the name or `impact` finds a new clash. It's 2 for bad input or a name
+that's too costly, 3 if output was lost, and otherwise 0. A script that passes on other people's
+applications should write `check -- POLICY NAMES NAME OWNER`, or a name or an owner of `-h` would print the help and exit with 0.
 
 With a German table and a million names, the commands take from 2 to 17 seconds on four cores, and
-up to 500 MB. The cost follows the size of the automata, which can grow exponentially with the
-length of a name if substitutions overlap heavily. With just `o = oo = ou = u` and `u = uu = w`, one
-name of 63 mixed `o`s and `u`s took 17 seconds and 2.8 GB to count, and `clashes` on two such names
-hadn't finished in a minute.
+up to 500 MB.
+
+## The limit on work
+If substitutions overlap heavily, an automaton can grow exponentially with the length of a name. So
+counting one name's bundle may take at most **5,000,000,000 steps**, and so may comparing two names
+once their bundles are built. A step is about the work of comparing two letters, and src/work.stet
+lists how many each task takes. The limit doesn't depend on the clock, the machine or the register's
+size, nor on how many spellings there are, except through the digits of their count.
+
+A run that meets the limit prints no report, exits with 2, and gives the name or the two names. With
+`o = oo = ou = u` and `u = uu = w`, this takes about 2 seconds and 460 MB:
+
+    $ tmp/variants check policy names oouuuououuoooooouuuuuouoououuouuuuuouuooooouoooouououoouuooouou Eve
+    variants: oouuuououuoooooouuuuuouoououuouuuuuouuooooouoooouououoouuooouou is too costly to count
+
+Other names and pairs took from 2 to 6 seconds to meet it. A pair took up to 1.3 GB, and names or
+replacements of many thousands of letters up to 3.6 GB. The limit is for each name and pair, and not
+for a run, so a register with many costly names can take that much for each, one to a core at a time.
 
 ## What's proved
 These hold for every table, limits and names, once they've been read, whenever a run gives an answer.
@@ -107,6 +121,9 @@ compare spellings and owners code point by code point.
 - Reading the files and the command line, and normalizing names and owners.
 - Passing what was read to the proved code, wording the reports, and the exit codes. What each
   command prints is compared with the model too.
+- The limit on work: that it stops costly names in time, that it refuses no others, and that a
+  refusal doesn't depend on the rest of the register. The proofs only show that it never changes an
+  answer that's given.
 - That a run ends without a crash, and its speed, including that counting lists no spellings and that
   the index spares most pairs a comparison.
 

@@ -2,6 +2,7 @@
 // just one path through it, so counting paths counts distinct spellings.
 import big { Nat }
 import ./listing { is_ascending, lists }
+import ./work { Budget, Exhausted }
 
 part proofs/automaton
 
@@ -33,12 +34,14 @@ pub trait Walk {
   is_end(self, place: Self.Place) -> Bool
     claim result == @finishes(place, [])
 
-  moves(self, place: Self.Place) -> List<Move<Self.Place>>
-    claim is_deterministic(result)
-    claim every word: List<Char> {
-      word.size == 0
-        or @finishes(place, word)
-          == any move in result { move.letter == word[0] and @finishes(move.to, word[1..]) }
+  moves(self, place: Self.Place, edit budget: Budget) -> List<Move<Self.Place>> fails Exhausted
+    claim if succeeds { is_deterministic(result) }
+    claim if succeeds {
+      every word: List<Char> {
+        word.size == 0
+          or @finishes(place, word)
+            == any move in result { move.letter == word[0] and @finishes(move.to, word[1..]) }
+      }
     }
 }
 
@@ -113,11 +116,20 @@ fn Numbering.number_of(edit self, place: P) -> Size {
 }
 
 // Returns the state for a place, and numbers the places that it leads to.
-fn visit<W: Walk>(walk: W, place: W.Place, edit numbering: Numbering<W.Place>) -> State {
+fn visit<W: Walk>(
+  walk: W,
+  place: W.Place,
+  edit numbering: Numbering<W.Place>,
+  edit budget: Budget,
+) -> State {
   claim (old numbering.places).is_prefix_of(numbering.places)
-  claim is_deterministic(result.edges) and stands_for(walk, result, place, numbering.places)
+  claim if succeeds {
+    is_deterministic(result.edges) and stands_for(walk, result, place, numbering.places)
+  }
 
-  moves = walk.moves(place)
+  moves = walk.moves(place, edit budget)
+  budget.spend(:state)
+  budget.spend(:edge, moves.size)
   var edges = List<Move<Size>>()
   for at, move in moves {
     invariant (old numbering.places).is_prefix_of(numbering.places) and edges.size == at
@@ -134,8 +146,10 @@ fn visit<W: Walk>(walk: W, place: W.Place, edit numbering: Numbering<W.Place>) -
 }
 
 // Builds breadth first, which puts the states in order of how many letters lead to them.
-pub fn build<W: Walk>(walk: W) -> Automaton {
-  claim every word: List<Char> { result.accepts(word) == walk.spells(word) }
+pub fn build<W: Walk>(walk: W, edit budget: Budget) -> Automaton {
+  claim if succeeds {
+    every word: List<Char> { result.accepts(word) == walk.spells(word) }
+  }
 
   var numbering = Numbering<W.Place> { places: [], numbers: Map() }, states = List<State>()
   start = walk.start()
@@ -146,7 +160,7 @@ pub fn build<W: Walk>(walk: W) -> Automaton {
       stands_for(walk, state, numbering.places[id], numbering.places)
     }
 
-    state = visit(walk, numbering.places[states.size], edit numbering)
+    state = visit(walk, numbering.places[states.size], edit numbering, edit budget)
     states.push(state)
   }
 
@@ -169,9 +183,11 @@ pub fn State.after(self, letter: Char) -> Size? {
 }
 
 // Returns, for each state, the number of ways to finish a spelling from it.
-fn Automaton.counts(self) -> List<Nat> {
-  claim result.size == @states.size
-  claim every id, count in result { count.value() == @endings(id).size }
+fn Automaton.counts(self, edit budget: Budget) -> List<Nat> {
+  claim if succeeds { result.size == @states.size }
+  claim if succeeds {
+    every id, count in result { count.value() == @endings(id).size }
+  }
 
   var counts = List.filled(@states.size, Nat.zero())
   for id in reverse 0..@states.size {
@@ -182,8 +198,10 @@ fn Automaton.counts(self) -> List<Nat> {
       invariant count.value() == @endings_by(id, branch).size
 
       count = count.add(counts[edge.to])
+      budget.spend(:scan, count.limbs.size)
     }
 
+    budget.spend(:store, count.limbs.size)
     counts[id] = count
   }
 
@@ -191,10 +209,10 @@ fn Automaton.counts(self) -> List<Nat> {
 }
 
 // Returns the number of spellings.
-pub fn Automaton.count(self) -> Nat {
-  claim result.value() == @spellings().size
+pub fn Automaton.count(self, edit budget: Budget) -> Nat {
+  claim if succeeds { result.value() == @spellings().size }
 
-  @counts()[0]
+  @counts(edit budget)[0]
 }
 
 // Returns the spelling that has `rank` others before it, by skipping whole branches.
@@ -230,11 +248,11 @@ fn Automaton.spelling_at(self, counts: [Nat], rank: Nat) -> List<Char> {
 }
 
 // Returns the first `wanted` spellings in order of their code points, or all if there are fewer.
-pub fn Automaton.first(self, wanted: Int) -> List<List<Char>> {
+pub fn Automaton.first(self, wanted: Int, edit budget: Budget) -> List<List<Char>> {
   require wanted >= 0
-  claim result == @spellings()[..min(wanted, @spellings().size)]
+  claim if succeeds { result == @spellings()[..min(wanted, @spellings().size)] }
 
-  counts = @counts()
+  counts = @counts(edit budget)
   var spellings = List<List<Char>>()
   for index in 0..wanted {
     rank = Nat.from_u64(u64(index))
@@ -263,9 +281,10 @@ Both is Walk {
     @left.states[place.0].is_end and @right.states[place.1].is_end
   }
 
-  fn moves(self, place: (Size, Size)) -> List<Move<(Size, Size)>> {
+  fn moves(self, place: (Size, Size), edit budget: Budget) -> List<Move<(Size, Size)>> {
     var moves = List<Move<(Size, Size)>>()
     edges = @left.states[place.0].edges
+    budget.spend(:scan, edges.size * @right.states[place.1].edges.size)
     for at, edge in edges {
       invariant every move in moves {
         every later in edges[at..] { move.letter < later.letter }
@@ -281,10 +300,12 @@ Both is Walk {
 }
 
 // Returns the spellings that are in both.
-pub fn intersect(left: Automaton, right: Automaton) -> Automaton {
-  claim every word: List<Char> {
-    result.accepts(word) == (left.accepts(word) and right.accepts(word))
+pub fn intersect(left: Automaton, right: Automaton, edit budget: Budget) -> Automaton {
+  claim if succeeds {
+    every word: List<Char> {
+      result.accepts(word) == (left.accepts(word) and right.accepts(word))
+    }
   }
 
-  build(Both { left, right })
+  build(Both { left, right }, edit budget)
 }

@@ -1,3 +1,5 @@
+import ./work
+
 // Walks a plain list of words. A place is the number of letters written, and the words' endings.
 type Listed { words: List<Text> }
 
@@ -13,7 +15,7 @@ Listed is Walk {
   fn start(self) -> (Int, List<Text>) { (0, @words) }
   fn is_end(self, place: (Int, List<Text>)) -> Bool { place.1.has("") }
 
-  fn moves(self, place: (Int, List<Text>)) -> List<Move<(Int, List<Text>)>> {
+  fn moves(self, place: (Int, List<Text>), edit _budget: Budget) -> List<Move<(Int, List<Text>)>> {
     ['a', 'b'].list().filter_map((letter: Char) => {
       endings: List<Text> =
         place.1.filter_map(word => word.strip_prefix("{letter}").map(rest => copy rest))
@@ -29,11 +31,24 @@ fn texts(words: [List<Letter>]) -> List<Text> {
   words.map(word => word.map(letter => letter.name).join(""))
 }
 
-fn automaton_of(words: [Text]) -> Automaton { build(Listed { words }) }
+fn automaton_of(words: [Text]) -> Automaton {
+  var budget = Budget(work.max_steps)
+  build(Listed { words }, edit budget)
+}
+
+fn intersection_of(left: [Text], right: [Text]) -> Automaton {
+  var budget = Budget(work.max_steps)
+  intersect(automaton_of(left), automaton_of(right), edit budget)
+}
+
+fn count_text(automaton: Automaton) -> Text {
+  var budget = Budget(work.max_steps)
+  automaton.count(edit budget).decimal()
+}
 
 test "each distinct word counts once" (generated: List<List<Letter>>) {
   words = texts(generated)
-  expect automaton_of(words).count().decimal() == "{Set.of(words).size}"
+  expect count_text(automaton_of(words)) == "{Set.of(words).size}"
 }
 
 test "words that end alike share their states" {
@@ -44,7 +59,8 @@ test "words that end alike share their states" {
 }
 
 fn first_texts(automaton: Automaton, wanted: Size) -> List<Text> {
-  automaton.first(wanted).map(letters => Text.from_chars(letters))
+  var budget = Budget(work.max_steps)
+  automaton.first(wanted, edit budget).map(letters => Text.from_chars(letters))
 }
 
 test "the first words come in order, once each" (generated: List<List<Letter>>, wanted: u8) {
@@ -58,12 +74,12 @@ test "an intersection has the words that are in both" (
   right: List<List<Letter>>,
 ) {
   shared = Set.of(texts(left)).intersection(Set.of(texts(right))).keys().sorted()
-  both = intersect(automaton_of(texts(left)), automaton_of(texts(right)))
+  both = intersection_of(texts(left), texts(right))
   expect first_texts(both, shared.size + 1) == shared
-  expect both.count().decimal() == "{shared.size}"
+  expect count_text(both) == "{shared.size}"
 }
 
 test "a path that leads to no word is passed over" {
-  both = intersect(automaton_of(["aaa", "b"]), automaton_of(["aab", "b"]))
+  both = intersection_of(["aaa", "b"], ["aab", "b"])
   expect first_texts(both, 5) == ["b"]
 }

@@ -7,6 +7,7 @@ import ./listing { Listing, are_first, is_count, lists }
 import ./policy { Policy }
 import ./register { Registration }
 import ./variants { is_valid_variant }
+import ./work { Budget, Exhausted, TooCostly }
 
 part proofs/clashes
 
@@ -57,25 +58,31 @@ fn clash_between(
     first_bundle.accepts(word) == is_valid_variant(policy, first.name, word)
   }
 
-  claim (result is not none) == are_rivals(policy, first, second)
-  claim if result is some(clash) {
+  claim if succeeds { (result is not none) == are_rivals(policy, first, second) }
+  claim if succeeds and result is some(clash) {
     clash.first == first and clash.second == second and clash.is_real(policy)
   }
 
-  claim if result is some(clash) { clash.is_exact(policy, show) }
+  claim if succeeds and result is some(clash) { clash.is_exact(policy, show) }
 
   if first.owner == second.owner { return none }
-  shared = automaton.intersect(first_bundle, variants.bundle(policy, second.name))
-  shown = shared.first(show)
-  proof automaton.lists_each_once(shared)
-  prove every word in shown {
-    shared.spellings().has(word) and is_shared(policy, first, second, word)
-  }
+  second_bundle = variants.bundle(policy, second.name)
+  var budget = Budget(policy.max_steps)
+  {
+    shared = automaton.intersect(first_bundle, second_bundle, edit budget)
+    shown = shared.first(show, edit budget)
+    proof automaton.lists_each_once(shared)
+    prove every word in shown {
+      shared.spellings().has(word) and is_shared(policy, first, second, word)
+    }
 
-  spec all = Listing { words: shared.spellings() }
-  prove lists(all.words, word => is_shared(policy, first, second, word))
-  if shown.is_empty() { return none }
-  Clash { first, second, count: shared.count(), shown }
+    spec all = Listing { words: shared.spellings() }
+    prove lists(all.words, word => is_shared(policy, first, second, word))
+    if shown.is_empty() { return none }
+    Clash { first, second, count: shared.count(edit budget), shown }
+  } catch Exhausted(_) {
+    fail TooCostly.pair(first.name, second.name)
+  }
 }
 
 pub type Verdict = allowed | bad_length | blocked(List<Clash>)
@@ -87,32 +94,35 @@ pub fn judge(
   application: Registration,
   show: ShowCount,
 ) -> Verdict {
-  claim (result is :bad_length)
-    == not (policy.limits.shortest <= application.name.size <= policy.limits.longest)
-  claim if result is :allowed {
+  claim if succeeds {
+    (result is :bad_length)
+      == not (policy.limits.shortest <= application.name.size <= policy.limits.longest)
+  }
+
+  claim if succeeds and result is :allowed {
     every other in registrations { not are_rivals(policy, application, other) }
   }
 
   // Nobody is blocked without being shown a valid spelling that another owner's name claims too.
-  claim if result is :blocked(found) {
+  claim if succeeds and result is :blocked(found) {
     found.size > 0 and every clash in found {
       clash.first == application and registrations.has(clash.second) and clash.is_real(policy)
     }
   }
 
-  claim if result is :blocked(found) {
+  claim if succeeds and result is :blocked(found) {
     every other in registrations {
       not are_rivals(policy, application, other) or any clash in found { clash.second == other }
     }
   }
 
   // Each rival comes once, in the register's order, with the right count and spellings.
-  claim if result is :blocked(found) {
+  claim if succeeds and result is :blocked(found) {
     found.map(clash => clash.second)
       == registrations.filter(other => are_rivals(policy, application, other))
   }
 
-  claim if result is :blocked(found) {
+  claim if succeeds and result is :blocked(found) {
     every clash in found { clash.is_exact(policy, show) }
   }
 
@@ -120,6 +130,7 @@ pub fn judge(
   bundle = variants.bundle(policy, application.name)
   outcomes =
     parallel.map(registrations, other => clash_between(policy, application, bundle, other, show))
+  proof rivals_in_order(policy, application, registrations, outcomes)
   found = outcomes.filter_map(outcome => outcome)
   if found.is_empty() { :allowed } else { :blocked(found) }
 }
@@ -174,17 +185,24 @@ fn with_later_names(
   show: ShowCount,
 ) -> List<Clash> {
   proved require identical(names.table, policy.table) and names.registrations == registrations
-  claim every clash in result {
-    registrations.has(clash.first) and registrations.has(clash.second) and clash.is_real(policy)
+  claim if succeeds {
+    every clash in result {
+      registrations.has(clash.first) and registrations.has(clash.second) and clash.is_real(policy)
+    }
   }
 
-  claim every clash in result { clash.is_exact(policy, show) }
-  claim result.map(clash => (clash.first, clash.second))
-    == later_rivals(policy, registrations, position)
+  claim if succeeds {
+    every clash in result { clash.is_exact(policy, show) }
+  }
+
+  claim if succeeds {
+    result.map(clash => (clash.first, clash.second))
+      == later_rivals(policy, registrations, position)
+  }
 
   first = registrations[position]
   bundle = variants.bundle(policy, first.name)
-  later = names.candidates(bundle).filter(other => other > position)
+  later = names.candidates(bundle, policy.max_steps).filter(other => other > position)
   found =
     later.filter_map(other => clash_between(policy, first, bundle, registrations[other], show))
   prove every other in position + 1..registrations.size {
@@ -201,30 +219,40 @@ fn with_later_names(
 
 // Returns every clash among the registered names, in the register's order.
 pub fn among(policy: Policy, registrations: [Registration], show: ShowCount) -> List<Clash> {
-  claim every clash in result {
-    registrations.has(clash.first) and registrations.has(clash.second) and clash.is_real(policy)
+  claim if succeeds {
+    every clash in result {
+      registrations.has(clash.first) and registrations.has(clash.second) and clash.is_real(policy)
+    }
   }
 
-  claim every clash in result { clash.is_exact(policy, show) }
+  claim if succeeds {
+    every clash in result { clash.is_exact(policy, show) }
+  }
 
-  claim result.map(clash => (clash.first, clash.second)) == rival_pairs(policy, registrations)
+  claim if succeeds {
+    result.map(clash => (clash.first, clash.second)) == rival_pairs(policy, registrations)
+  }
 
   // No clash between two owners is missed.
-  claim every j in 0..registrations.size {
-    every i in 0..j {
-      if are_rivals(policy, registrations[i], registrations[j]) {
-        any clash in result {
-          clash.first == registrations[i] and clash.second == registrations[j]
+  claim if succeeds {
+    every j in 0..registrations.size {
+      every i in 0..j {
+        if are_rivals(policy, registrations[i], registrations[j]) {
+          any clash in result {
+            clash.first == registrations[i] and clash.second == registrations[j]
+          }
         }
       }
     }
   }
 
   names = Index(policy.table, registrations)
-  found = parallel.filled_by(registrations.size, position => {
+  positions = List.filled_by(registrations.size, position => position)
+  found = parallel.map(positions, position => {
     with_later_names(policy, registrations, names, position, show)
   })
 
+  proof join_in_order(policy, registrations, found)
   proof has_every_rival(policy, registrations)
   found.flat_map(clashes => clashes)
 }

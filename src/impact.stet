@@ -64,8 +64,11 @@ spec fn Growth.is_exact(self, current: Policy, proposed: Policy) -> Bool {
 
 fn growth(current: Policy, proposed: Policy, registration: Registration) -> Growth? {
   proved require extends(proposed, current)
-  claim (result is not none) == gains_spelling(current, proposed, registration.name)
-  claim if result is some(grown) {
+  claim if succeeds {
+    (result is not none) == gains_spelling(current, proposed, registration.name)
+  }
+
+  claim if succeeds and result is some(grown) {
     grown.registration == registration and grown.is_exact(current, proposed)
   }
 
@@ -115,11 +118,15 @@ fn shared_counts(
   policy: Policy,
   registrations: [Registration],
 ) -> Map<(Registration, Registration), Nat> {
-  claim every pair: (Registration, Registration) {
-    result.has(pair) == rival_pairs(policy, registrations).has(pair)
+  claim if succeeds {
+    every pair: (Registration, Registration) {
+      result.has(pair) == rival_pairs(policy, registrations).has(pair)
+    }
   }
 
-  claim every pair, count in result { is_shared_count(policy, pair.0, pair.1, count) }
+  claim if succeeds {
+    every pair, count in result { is_shared_count(policy, pair.0, pair.1, count) }
+  }
 
   Map.of(
     clashes.among(policy, registrations, 1),
@@ -133,31 +140,47 @@ pub fn of_adding(
   registrations: [Registration],
   show: ShowCount,
 ) -> Impact {
-  claim result.policy.limits == current.limits
-  claim every each: Substitution {
-    result.policy.table.has(each) == (current.table.has(each) or added.has(each))
+  claim if succeeds { result.policy.limits == current.limits }
+  claim if succeeds {
+    every each: Substitution {
+      result.policy.table.has(each) == (current.table.has(each) or added.has(each))
+    }
   }
 
   // The bundles that grow are just those that gain a spelling, in the register's order.
-  claim result.grown.map(each => each.registration)
-    == registrations.filter(each => gains_spelling(current, result.policy, each.name))
-  claim every each in result.grown { each.is_exact(current, result.policy) }
+  claim if succeeds {
+    result.grown.map(each => each.registration)
+      == registrations.filter(each => gains_spelling(current, result.policy, each.name))
+  }
+
+  claim if succeeds {
+    every each in result.grown { each.is_exact(current, result.policy) }
+  }
 
   // The new clashes are just the rivals that weren't rivals before.
-  claim result.new_clashes.map(clash => (clash.first, clash.second))
-    == rival_pairs(result.policy, registrations)
-      .filter(pair => not are_rivals(current, pair.0, pair.1))
-  claim every clash in result.new_clashes {
-    clash.is_real(result.policy) and clash.is_exact(result.policy, show)
+  claim if succeeds {
+    result.new_clashes.map(clash => (clash.first, clash.second))
+      == rival_pairs(result.policy, registrations)
+        .filter(pair => not are_rivals(current, pair.0, pair.1))
+  }
+
+  claim if succeeds {
+    every clash in result.new_clashes {
+      clash.is_real(result.policy) and clash.is_exact(result.policy, show)
+    }
   }
 
   // The wider ones are just those that were rivals, and share a spelling that they didn't before.
-  claim result.wider_clashes.map(each => (each.clash.first, each.clash.second))
-    == rival_pairs(result.policy, registrations).filter(pair => {
-      are_rivals(current, pair.0, pair.1) and shares_more(current, result.policy, pair.0, pair.1)
-    })
+  claim if succeeds {
+    result.wider_clashes.map(each => (each.clash.first, each.clash.second))
+      == rival_pairs(result.policy, registrations).filter(pair => {
+        are_rivals(current, pair.0, pair.1) and shares_more(current, result.policy, pair.0, pair.1)
+      })
+  }
 
-  claim every each in result.wider_clashes { each.is_exact(current, result.policy, show) }
+  claim if succeeds {
+    every each in result.wider_clashes { each.is_exact(current, result.policy, show) }
+  }
 
   proposed = current.with_added(added)
   prove every name: Spelling {

@@ -4,6 +4,7 @@ import ./automaton { Automaton }
 import ./policy { Substitution, Table }
 import ./register { Registration }
 import ./variants { rewrites }
+import ./work { Budget, Exhausted }
 
 part proofs/index
 
@@ -153,22 +154,32 @@ fn Index.add_step(
 }
 
 // Adds the stops that are one letter or one substitution further on.
-fn Index.add_next(self, bundle: Automaton, stop: Stop, edit waiting: List<Stop>) {
+fn Index.add_next(
+  self,
+  bundle: Automaton,
+  stop: Stop,
+  edit waiting: List<Stop>,
+  edit budget: Budget,
+) {
   proved require stop.node.is_sorted(@entries)
   claim @only_adds(old waiting, waiting)
-  claim every i in stop.node.start..stop.node.end {
-    if @leads_to(bundle, stop, i) and stop.node.depth < @entries[i].name.size {
-      @leads_on(bundle, waiting, stop.node.depth, i)
+  claim if succeeds {
+    every i in stop.node.start..stop.node.end {
+      if @leads_to(bundle, stop, i) and stop.node.depth < @entries[i].name.size {
+        @leads_on(bundle, waiting, stop.node.depth, i)
+      }
     }
   }
 
   edges = bundle.states[stop.id].edges
+  budget.spend(:scan, edges.size * edges.size)
   for at, edge in edges {
     invariant @only_adds(old waiting, waiting)
     invariant every done in edges[..at] { @covers_letter(bundle, stop, done.letter, waiting) }
 
     @add_step(bundle, stop, [edge.letter], [edge.letter], edit waiting)
     undos = @undo.starting_with(edge.letter)
+    budget.spend(:lookup, 1 + undos.size)
     for tried, undo in undos {
       invariant every done in undos[..tried] {
         @covers(bundle, stop, done.original, done.replacement, waiting)
@@ -193,8 +204,62 @@ fn Index.add_ended(self, node: Node, edit found: Set<Size>) {
   }
 }
 
+// Returns the positions of the names from entry `start` up to `end` that may share a spelling.
+fn Index.search(self, bundle: Automaton, start: Size, end: Size, max_steps: Size) -> Set<Size> {
+  proved require start <= end <= @entries.size
+  claim if succeeds {
+    every i in start..end {
+      if @shares(bundle, i) { result.has(@entries[i].position) }
+    }
+  }
+
+  var found = Set<Size>(), seen = Set<Stop>(), budget = Budget(max_steps)
+  root = Stop { id: 0, node: Node { start, end, depth: 0 } }
+  var waiting: List<Stop> = [root]
+  while waiting.pop() is some(stop) {
+    invariant every each in waiting { each.node.is_sorted(@entries) }
+    invariant seen.has(root) or waiting.has(root)
+    invariant every each in seen { @is_followed(bundle, each, found, seen, waiting) }
+
+    if not seen.add(stop) { continue }
+    budget.spend(:state)
+    if bundle.states[stop.id].is_end { @add_ended(stop.node, edit found) }
+    @add_next(bundle, stop, edit waiting, edit budget)
+  }
+
+  prove every i in start..end {
+    if @leads_to(bundle, root, i) { found.has(@entries[i].position) }
+  } by {
+    is_found(self, bundle, root, found, seen, i)
+  }
+
+  found
+}
+
+// Searches for one name at a time. A name that's too costly to rule out is left in.
+fn Index.search_singly(self, bundle: Automaton, max_steps: Size) -> Set<Size> {
+  claim every i in 0..@entries.size {
+    if @shares(bundle, i) { result.has(@entries[i].position) }
+  }
+
+  var found = Set<Size>()
+  for at, entry in @entries {
+    invariant every i in 0..at {
+      if @shares(bundle, i) { found.has(@entries[i].position) }
+    }
+
+    may_share = @search(bundle, at, at + 1, max_steps).has(entry.position) catch Exhausted(_) {
+      true
+    }
+
+    if may_share { found.add(entry.position) }
+  }
+
+  found
+}
+
 // Returns the names' positions in the register, in order.
-pub fn Index.candidates(self, bundle: Automaton) -> List<Size> {
+pub fn Index.candidates(self, bundle: Automaton, max_steps: Size) -> List<Size> {
   claim every j in 0..result.size {
     every i in 0..j { result[i] < result[j] }
   }
@@ -208,23 +273,10 @@ pub fn Index.candidates(self, bundle: Automaton) -> List<Size> {
     }
   }
 
-  var found = Set<Size>(), seen = Set<Stop>()
-  root = Stop { id: 0, node: Node { start: 0, end: @entries.size, depth: 0 } }
-  var waiting: List<Stop> = [root]
-  while waiting.pop() is some(stop) {
-    invariant every each in waiting { each.node.is_sorted(@entries) }
-    invariant seen.has(root) or waiting.has(root)
-    invariant every each in seen { @is_followed(bundle, each, found, seen, waiting) }
-
-    if not seen.add(stop) { continue }
-    if bundle.states[stop.id].is_end { @add_ended(stop.node, edit found) }
-    @add_next(bundle, stop, edit waiting)
-  }
-
-  prove every i in 0..@entries.size {
-    if @leads_to(bundle, root, i) { found.has(@entries[i].position) }
-  } by {
-    is_found(self, bundle, root, found, seen, i)
+  // The work of one search grows with the register, so running out mustn't refuse anything. Nor may
+  // it change which names are found, since comparing one of them might be refused.
+  found = @search(bundle, 0, @entries.size, max_steps) catch Exhausted(_) {
+    @search_singly(bundle, max_steps)
   }
 
   found.keys().sorted()

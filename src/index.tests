@@ -5,7 +5,7 @@ fn candidates(rules: Str, names: Str, name: Str) -> List<Text> {
   rulebook = policy.parse("max-length 63\n{rules}")
   registrations = register.parse(names.words().map(word => "{word} Ann").join("\n"))
   Index(rulebook.table, registrations)
-    .candidates(variants.bundle(rulebook, name.char_list()))
+    .candidates(variants.bundle(rulebook, name.char_list()), rulebook.max_steps)
     .map(position => Text.from_chars(registrations[position].name))
 }
 

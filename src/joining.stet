@@ -4,6 +4,7 @@
 import unicode
 import ./automaton { Automaton, Move, Walk }
 import ./spelling
+import ./work { Budget }
 
 part proofs/joining
 
@@ -72,7 +73,7 @@ Normal is Walk {
 
   fn is_end(self, place: (Size, Tail)) -> Bool { @all.states[place.0].is_end }
 
-  fn moves(self, place: (Size, Tail)) -> List<Move<(Size, Tail)>> {
+  fn moves(self, place: (Size, Tail), edit budget: Budget) -> List<Move<(Size, Tail)>> {
     var moves = List<Move<(Size, Tail)>>()
     edges = @all.states[place.0].edges
     for edge in edges {
@@ -81,14 +82,17 @@ Normal is Walk {
       }
     }
 
+    budget.spend(:mark, edges.count(edge => not stands_alone(edge.letter)))
     moves
   }
 }
 
 // Returns just the spellings that are normal.
-pub fn keep_normal(take all: Automaton) -> Automaton {
-  claim every word: List<Char> {
-    result.accepts(word) == (all.accepts(word) and is_normal(word))
+pub fn keep_normal(take all: Automaton, edit budget: Budget) -> Automaton {
+  claim if succeeds {
+    every word: List<Char> {
+      result.accepts(word) == (all.accepts(word) and is_normal(word))
+    }
   }
 
   // Most bundles have no marks, and needn't be built again.
@@ -100,7 +104,7 @@ pub fn keep_normal(take all: Automaton) -> Automaton {
     return all
   }
 
-  automaton.build(Normal { all })
+  automaton.build(Normal { all }, edit budget)
 }
 
 // Lists the pairs of letters that join. It leaves out accents, which stay with their letter.

@@ -7,6 +7,7 @@ import ./impact
 import ./policy { Mistake, Policy, Substitution }
 import ./register { Registration }
 import ./report
+import ./work { TooCostly }
 
 // Counts the spellings that a registry must reserve with each domain name, and finds clashes.
 type Command =
@@ -103,7 +104,12 @@ fn run(command: Command) -> Answer {
 fn main() -> u8 {
   command = cli.read<Command>("variants") catch e { return cli.report(e) }
   answer = run(command) catch e {
-    return io.report(2, "variants: {system.unquoted_line(e.message)}")
+    message = match e {
+      BadInput(input) => input.message
+      TooCostly(cause) => cause.message()
+    }
+
+    return io.report(2, "variants: {system.unquoted_line(message)}")
   }
 
   io.write_stdout(answer.output) catch e { return io.report(3, "variants: output was lost: {e}") }

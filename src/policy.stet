@@ -2,6 +2,7 @@
 import unicode
 import ./joining
 import ./spelling { Spelling }
+import ./work
 
 // `original` in a name may be written as `replacement` in a variant.
 pub data Substitution { original: Spelling, replacement: Spelling }
@@ -65,7 +66,8 @@ pub fn Table.all(self) -> List<Substitution> {
   @by_first_letter.values().flat_map(group => group)
 }
 
-pub data Policy { table: Table, limits: Limits }
+// Only tests set `max_steps`, so that small names can meet the limit on work.
+pub data Policy { table: Table, limits: Limits, max_steps: Size = work.max_steps }
 
 pub fn Policy.with_added(self, added: [Substitution]) -> Policy {
   claim result.limits == @limits
@@ -73,7 +75,7 @@ pub fn Policy.with_added(self, added: [Substitution]) -> Policy {
     result.table.has(each) == (@table.has(each) or added.has(each))
   }
 
-  Policy { table: Table.of(@table.all() + added), limits: @limits }
+  Policy { table: Table.of(@table.all() + added), limits: @limits, max_steps: @max_steps }
 }
 
 // A mistake in an input. `line` is none if it isn't in any one line of a file.

@@ -5,6 +5,7 @@ import ./joining
 import ./listing { is_count }
 import ./policy { Policy, Substitution, Table }
 import ./spelling { Spelling, encoded_prefix }
+import ./work { Budget, Exhausted, TooCostly }
 
 part proofs/variants
 
@@ -74,9 +75,11 @@ spec fn any_move_finishes(moves: [Move<Cursor>], table: Table, name: [Char], wor
   }
 }
 
-fn Cursor.moves(self, table: Table, name: [Char]) -> List<Move<Cursor>> {
-  claim every word: List<Char> {
-    word.size == 0 or @finishes(table, name, word) == any_move_finishes(result, table, name, word)
+fn Cursor.moves(self, table: Table, name: [Char], edit budget: Budget) -> List<Move<Cursor>> {
+  claim if succeeds {
+    every word: List<Char> {
+      word.size == 0 or @finishes(table, name, word) == any_move_finishes(result, table, name, word)
+    }
   }
 
   if @pending.size > 0 {
@@ -88,6 +91,7 @@ fn Cursor.moves(self, table: Table, name: [Char]) -> List<Move<Cursor>> {
     Move { letter: name[@at], to: Cursor { at: @at + 1, pending: [] } },
   ]
   substitutions = table.starting_with(name[@at])
+  budget.spend(:substitution, substitutions.size)
   for index, substitution in substitutions {
     invariant every word: List<Char> {
       word.size == 0
@@ -151,14 +155,22 @@ fn cursors_after(moves: [Move<Cursor>], letter: Char) -> List<Cursor> {
   cursors
 }
 
-fn Variants.all_moves(self, cursors: [Cursor]) -> List<Move<Cursor>> {
-  claim every word: List<Char> {
-    word.size == 0
-      or @any_finishes(cursors, word) == any_move_finishes(result, @policy.table, @name, word)
+fn Variants.all_moves(self, cursors: [Cursor], edit budget: Budget) -> List<Move<Cursor>> {
+  claim if succeeds {
+    every word: List<Char> {
+      word.size == 0
+        or @any_finishes(cursors, word) == any_move_finishes(result, @policy.table, @name, word)
+    }
   }
 
   var moves = List<Move<Cursor>>()
-  for cursor in cursors { moves.append(cursor.moves(@policy.table, @name)) }
+  for cursor in cursors {
+    next = cursor.moves(@policy.table, @name, edit budget)
+    budget.spend(:move, next.size)
+    budget.spend(:store, next.sum(move => move.to.pending.size))
+    moves.append(next)
+  }
+
   moves
 }
 
@@ -191,10 +203,12 @@ Variants is Walk {
       and place.cursors.any(cursor => cursor.at == @name.size and cursor.pending.is_empty())
   }
 
-  fn moves(self, place: Prefix) -> List<Move<Prefix>> {
+  fn moves(self, place: Prefix, edit budget: Budget) -> List<Move<Prefix>> {
     if place.length >= @policy.limits.longest or place.is_encoded() { return [] }
-    moves = @all_moves(place.cursors)
-    letters_of(moves).map(letter => {
+    moves = @all_moves(place.cursors, edit budget)
+    letters = letters_of(moves)
+    budget.spend(:scan, letters.size * moves.size)
+    letters.map(letter => {
       looks_encoded = place.looks_encoded and encoded_prefix.get(place.length) == letter
       to = Prefix { length: place.length + 1, cursors: cursors_after(moves, letter), looks_encoded }
       Move { letter, to }
@@ -202,10 +216,21 @@ Variants is Walk {
   }
 }
 
-pub fn bundle(policy: Policy, name: Spelling) -> Automaton {
-  claim every word: List<Char> { result.accepts(word) == is_valid_variant(policy, name, word) }
+fn build_bundle(policy: Policy, name: Spelling, edit budget: Budget) -> Automaton {
+  claim if succeeds {
+    every word: List<Char> { result.accepts(word) == is_valid_variant(policy, name, word) }
+  }
 
-  joining.keep_normal(automaton.build(Variants { policy, name }))
+  joining.keep_normal(automaton.build(Variants { policy, name }, edit budget), edit budget)
+}
+
+pub fn bundle(policy: Policy, name: Spelling) -> Automaton {
+  claim if succeeds {
+    every word: List<Char> { result.accepts(word) == is_valid_variant(policy, name, word) }
+  }
+
+  var budget = Budget(policy.max_steps)
+  build_bundle(policy, name, edit budget) catch Exhausted(_) { fail TooCostly.name(name) }
 }
 
 // True if the name has exactly `size` distinct valid variants.
@@ -214,11 +239,15 @@ pub spec fn is_bundle_size(policy: Policy, name: [Char], size: Nat) -> Bool {
 }
 
 pub fn bundle_size(policy: Policy, name: Spelling) -> Nat {
-  claim is_bundle_size(policy, name, result)
+  claim if succeeds { is_bundle_size(policy, name, result) }
 
-  variants = bundle(policy, name)
+  var budget = Budget(policy.max_steps)
+  variants = build_bundle(policy, name, edit budget) catch Exhausted(_) {
+    fail TooCostly.name(name)
+  }
+
   proof automaton.lists_each_once(variants)
-  variants.count()
+  variants.count(edit budget) catch Exhausted(_) { fail TooCostly.name(name) }
 }
 
 // An owner can't be left without the very name that was registered.

@@ -69,10 +69,15 @@ test "a count can be too large for 128 bits" {
     == "108420217248550443400745280086994171142578125"
 }
 
+fn first_variants(rulebook: Policy, name: Spelling, wanted: Int) -> List<List<Char>> {
+  var budget = Budget(rulebook.max_steps)
+  bundle(rulebook, name).first(wanted, edit budget)
+}
+
 fn expect_models_bundle(world: model.World, name: Str) {
   expected = world.bundle(name)
   expect size(world.policy_file(), name, "") == "{expected.size}"
-  found = bundle(policy.parse(world.policy_file()), name.char_list()).first(expected.size + 1)
+  found = first_variants(policy.parse(world.policy_file()), name.char_list(), expected.size + 1)
   expect found.map(variant => Text.from_chars(variant)) == expected
 }
 
@@ -101,7 +106,7 @@ test "each spelling in a bundle reads back as itself, however its letters meet" 
   samples.Sample { world, entries } = each(samples.tangled(seed), samples.nearly_encoded(seed))
   rulebook = policy.parse(world.policy_file())
   for entry in entries {
-    found = bundle(rulebook, spelling.parse_name(entry.name)).first(Int.max_value())
+    found = first_variants(rulebook, spelling.parse_name(entry.name), Int.max_value())
     for variant in found {
       expect spelling.parse_name(Text.from_chars(variant)) == variant
     }

@@ -53,6 +53,48 @@ proof fn candidates_suffice(
   }
 }
 
+// `outcomes` has the application's clash with each registered name, if there is one.
+proof fn rivals_in_order(
+  policy: Policy,
+  application: Registration,
+  registrations: [Registration],
+  outcomes: [Clash?],
+) {
+  require outcomes.size == registrations.size and every i, outcome in outcomes {
+    outcome?.second
+      == if are_rivals(policy, application, registrations[i]) {
+        some(registrations[i])
+      } else {
+        none
+      }
+  }
+
+  decreases outcomes.size
+  claim outcomes.filter_map(outcome => outcome).map(clash => clash.second)
+    == registrations.filter(other => are_rivals(policy, application, other))
+
+  last = outcomes.size - 1
+  if last >= 0 {
+    rivals_in_order(policy, application, registrations[..last], outcomes[..last])
+  }
+}
+
+// `found` has the clashes of each of the first names with those after it.
+proof fn join_in_order(policy: Policy, registrations: [Registration], found: [List<Clash>]) {
+  require every position, clashes in found {
+    clashes.map(clash => (clash.first, clash.second))
+      == later_rivals(policy, registrations, position)
+  }
+
+  decreases found.size
+  claim found.flat_map(clashes => clashes).map(clash => (clash.first, clash.second))
+    == range_list(0, found.size).flat_map(position => later_rivals(policy, registrations, position))
+
+  if found.size > 0 {
+    join_in_order(policy, registrations, found[..found.size - 1])
+  }
+}
+
 proof fn has_every_rival(policy: Policy, registrations: [Registration]) {
   claim every j in 0..registrations.size {
     every i in 0..j {

@@ -2,6 +2,13 @@
 // goes on to a deeper stop that leads to it too.
 part of index
 
+// True if the name of entry `i` has a variant in the bundle.
+spec fn Index.shares(self, bundle: Automaton, i: Int) -> Bool {
+  0 <= i < @entries.size and any word: List<Char> {
+    bundle.accepts(word) and rewrites(@table, @entries[i].name, 0, word)
+  }
+}
+
 // True if entry `i` is in the stop's node, and some word finishes both a spelling of the bundle and
 // a variant of that entry's name.
 spec fn Index.leads_to(self, bundle: Automaton, stop: Stop, i: Int) -> Bool {
