@@ -1,21 +1,7 @@
 # Notes
 
 ## Open questions
-SPEC.md leaves these open. Each has the answer that the program gives today.
-
-1. **Do substitutions chain?** No. A variant replaces parts of the name that don't overlap, each at
-   most once, and what a substitution wrote is never replaced again. With `ä = ae` and `æ = ae`,
-   `æ` isn't in the bundle of `ä`, though the two names clash over `ae`. An officer who wants all
-   three in one bundle writes `ä = ae = æ`. Chaining has no automaton in general, and one rule such
-   as `s = ss` would never stop applying.
-2. **What does a length limit count?** The characters (Unicode code points) of the spelling as
-   people read it. The DNS's own limit of 63 bytes applies to the encoded `xn--` form, which the
-   program doesn't work out, so a long accented variant may be counted that the DNS couldn't hold.
-3. **Should a variant be normalized in full?** Only a substitution and one letter beside it are
-   joined. If a mark stands between the two letters, two marks have to change places, or both letters
-   come from substitutions, there's no variant, and so no clash over it. With `ی = ي`, a `ی` that has
-   both a fatha and a hamza stays as it is, much as `ẹ́` does under `ẹ = e`. An officer who wants such
-   a variant writes a line for the letter with its marks.
+None.
 
 ## Rules that must always hold
 1. A bundle has every valid spelling that the table gives for a name, and no other.
@@ -30,6 +16,12 @@ SPEC.md leaves these open. Each has the answer that the program gives today.
 8. A run gives its whole, exact report, or gives none and says why. No name is skipped or estimated.
 
 ## Other rules
+- Substitutions don't chain: what one wrote is never replaced again. With `ä = ae` and `æ = ae`, `æ`
+  isn't in the bundle of `ä`, though the two names clash over `ae`. An officer who wants all three
+  in one bundle writes `ä = ae = æ`.
+- The length limits count the code points of the spelling as people read it. The DNS's own limit of
+  63 bytes applies to the encoded `xn--` form, which the program doesn't work out, so a long accented
+  variant may be counted that the DNS couldn't hold.
 - Names and substitutions are read in lower case and in Unicode's NFKC form. They may have letters,
   digits, marks, hyphens and a few signs such as Catalan's `·`. A dot or the `xn--` form is refused.
 - A variant that starts with `xn--` isn't valid, whichever substitutions wrote those letters. `xn--`
@@ -42,6 +34,10 @@ SPEC.md leaves these open. Each has the answer that the program gives today.
 - Where a substitution's letter joins the name's letter next to it, the variant has the joined
   letter. So `力 = カ` turns `力` with a dakuten into `ガ`. A variant that still isn't in NFKC form
   isn't valid.
+- A substitution is joined only with one neighbor. If a mark stands between the two letters, two
+  marks have to change places, or both letters come from substitutions, there's no variant, and so
+  no clash over it. With `ی = ي`, a `ی` that has both a fatha and a hamza stays as it is. An officer
+  who wants such a variant writes a line for the letter with its marks.
 - Owners are the same if they're spelled the same, apart from spacing and how accents were typed.
   Case matters. Invisible characters, such as a zero-width space or joiner, are dropped, but one that
   changes the direction of text is a mistake.

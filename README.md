@@ -26,7 +26,9 @@ of its own is a mistake, here or in an application. A `#` in a longer word, as i
 
 A variant replaces any parts of the name that don't overlap, once each. It's valid if it's within
 the length limits, has no hyphen at either end, and starts neither with `xn--` nor with a mark, such
-as a vowel sign. NOTES.md has the finer points, including what happens when its letters join.
+as a vowel sign. Where Unicode joins letters, a substitution is joined only with one neighbor, so a
+variant that needs more joining or reordering than that isn't counted unless the table has a line
+for it. NOTES.md has the finer points.
 
 ## Commands
 `sizes` counts each name's bundle.
