@@ -286,6 +286,7 @@ Both is Walk {
     edges = @left.states[place.0].edges
     budget.spend(:scan, edges.size * @right.states[place.1].edges.size)
     for at, edge in edges {
+      // The moves stay in order because the left state's edges are.
       invariant every move in moves {
         every later in edges[at..] { move.letter < later.letter }
       }

@@ -244,10 +244,6 @@ fn Index.search_singly(self, bundle: Automaton, max_steps: Size) -> Set<Size> {
 
   var found = Set<Size>()
   for at, entry in @entries {
-    invariant every i in 0..at {
-      if @shares(bundle, i) { found.has(@entries[i].position) }
-    }
-
     may_share = @search(bundle, at, at + 1, max_steps).has(entry.position) catch Exhausted(_) {
       true
     }

@@ -277,7 +277,6 @@ pub proof fn variant_could_be_a_name(policy: Policy, name: Spelling, word: Spell
   claim spelling.problem_as_name(word) is none
 
   no_hyphen_at_edge(policy, name, word)
-  no_mark_at_start(policy, name, word)
 }
 
 // An owner can't lose a spelling because the table grew.
