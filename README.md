@@ -69,7 +69,8 @@ for it. NOTES.md has the finer points.
 A clash shows its first three spellings, or N with `--show N`. The exit code is 1 if `clashes` finds
 one, `check` doesn't allow the name or `impact` finds a new clash. It's 2 for bad input or a name
 that's too costly, 3 if output was lost, and otherwise 0. A script that passes on other people's
-applications should write `check -- POLICY NAMES NAME OWNER`, or a name or an owner of `-h` would print the help and exit with 0.
+applications should write `check -- POLICY NAMES NAME OWNER`, or a name or an owner of `-h` would
+print the help and exit with 0.
 
 With a German table and a million names, the commands take from 2 to 17 seconds on four cores, and
 up to 500 MB.
@@ -87,7 +88,7 @@ A run that meets the limit prints no report, exits with 2, and gives the name or
     $ tmp/variants check policy names oouuuououuoooooouuuuuouoououuouuuuuouuooooouoooouououoouuooouou Eve
     variants: oouuuououuoooooouuuuuouoououuouuuuuouuooooouoooouououoouuooouou is too costly to count
 
-Other names and pairs took from 2 to 6 seconds to meet it. A pair took up to 1.3 GB, and names or
+Other names and pairs took up to 6 seconds to meet it. A pair took up to 1.3 GB, and names or
 replacements of many thousands of letters up to 3.6 GB. The limit is for each name and pair, and not
 for a run, so a register with many costly names can take that much for each, one to a core at a time.
 
@@ -123,9 +124,9 @@ compare spellings and owners code point by code point.
 - Reading the files and the command line, and normalizing names and owners.
 - Passing what was read to the proved code, wording the reports, and the exit codes. What each
   command prints is compared with the model too.
-- The limit on work: that it stops costly names in time, that it refuses no others, and that a
-  refusal doesn't depend on the rest of the register. The proofs only show that it never changes an
-  answer that's given.
+- The limit on work: that it stops costly names in time, that it lets through those that take
+  about a second, and that a refusal doesn't depend on the register's size. The proofs say nothing
+  of when a run is refused, only that an answer is exact if there is one.
 - That a run ends without a crash, and its speed, including that counting lists no spellings and that
   the index spares most pairs a comparison.
 
