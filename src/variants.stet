@@ -149,7 +149,7 @@ fn cursors_after(moves: [Move<Cursor>], letter: Char) -> List<Cursor> {
 
   claim every move in moves { move.letter != letter or result.has(move.to) }
 
-  var cursors = moves.filter(move => move.letter == letter).map(move => move.to)
+  var cursors = moves.filter_map(move => if move.letter == letter { move.to } else { none })
   cursors.sort()
   cursors.dedup()
   cursors
@@ -168,7 +168,9 @@ fn Variants.all_moves(self, cursors: [Cursor], edit budget: Budget) -> List<Move
     next = cursor.moves(@policy.table, @name, edit budget)
     budget.spend(:move, next.size)
     budget.spend(:store, next.sum(move => move.to.pending.size))
-    moves.append(next)
+
+    // Most places have one cursor.
+    if moves.is_empty() { moves = next } else { moves.append(next) }
   }
 
   moves
