@@ -14,6 +14,10 @@ None.
 6. Counts are exact however large they are, and come without listing the spellings.
 7. Every spelling that's counted or shown would itself be accepted as a name, unchanged.
 8. A run gives its whole, exact report, or gives none and says why. No name is skipped or estimated.
+9. No allowed application shares a valid spelling with another owner's name, whether that was
+   registered or allowed in the same run.
+10. A newly reserved spelling counts once.
+11. Saving never loses or alters a registered name.
 
 ## Other rules
 - Substitutions don't chain: what one wrote is never replaced again. With `ä = ae` and `æ = ae`, `æ`
@@ -48,10 +52,18 @@ None.
 - Reports follow the order of the names file. Shared spellings are in order of their code points.
 - A file's lines end with LF or CR LF. Any other line break in the middle of a line, such as a bare
   CR or U+2028, is a mistake, even in a comment.
-- A mistake in a file stops the run, and no report is printed.
+- A mistake in a file stops the run, and no report is printed. The exception is a mistaken name or
+  owner in a file of applications, which refuses just that application.
 - Only the work that a run needs is held to the limit. `sizes` compares no names, `clashes` and
   `impact` compare just the pairs that the index can't rule out, and `check` compares the application
   with each name of another owner. So a registered name that's too costly stops `check` for everyone
   but its owner, until it's removed or the table is changed.
 - `impact` is refused if a name or a pair is too costly under either table.
 - If several names or pairs are too costly, the message gives one, and the same one on every run.
+- `apply` compares an application just with the names that the index can't rule out, so it can give a
+  verdict where `check` meets the limit. A registered name that's too costly stops it only if that's
+  one of those names: another owner's, or the applicant's own once new spellings have to be counted.
+- An allowed application that's listed with its owner already reserves nothing new, and a later one
+  that it blocks is shown it once.
+- Runs that save to the same file take turns, and each reads NAMES when its turn comes.
+- `--save` writes FILE even if no application is allowed.
