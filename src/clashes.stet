@@ -6,7 +6,7 @@ import ./index { Index }
 import ./listing { Listing, are_first, is_count, lists }
 import ./policy { Policy }
 import ./register { Registration }
-import ./variants { is_valid_variant }
+import ./variants { is_bundle_size, is_valid_variant }
 import ./work { Budget, Exhausted, TooCostly }
 
 part proofs/clashes
@@ -85,7 +85,7 @@ fn clash_between(
   }
 }
 
-pub type Verdict = allowed | bad_length | blocked(List<Clash>)
+pub type Verdict = allowed(bundle_size: Nat) | bad_length | blocked(List<Clash>)
 
 // Compares the application with every registered name.
 pub fn judge(
@@ -99,9 +99,11 @@ pub fn judge(
       == not (policy.limits.shortest <= application.name.size <= policy.limits.longest)
   }
 
-  claim if succeeds and result is :allowed {
+  claim if succeeds and result is :allowed(_) {
     every other in registrations { not are_rivals(policy, application, other) }
   }
+
+  claim if succeeds and result is :allowed(size) { is_bundle_size(policy, application.name, size) }
 
   // Nobody is blocked without being shown a valid spelling that another owner's name claims too.
   claim if succeeds and result is :blocked(found) {
@@ -132,7 +134,11 @@ pub fn judge(
     parallel.map(registrations, other => clash_between(policy, application, bundle, other, show))
   proof rivals_in_order(policy, application, registrations, outcomes)
   found = outcomes.filter_map(outcome => outcome)
-  if found.is_empty() { :allowed } else { :blocked(found) }
+  if found.is_empty() {
+    :allowed(variants.bundle_size(policy, application.name))
+  } else {
+    :blocked(found)
+  }
 }
 
 // Each pair of rivals once, in the register's order, as comparing all the names would find them.

@@ -14,7 +14,7 @@ fn as_model(clash: Clash) -> model.Clash {
 fn blocking(policy_file: Str, names_file: Str, name: Str) -> List<Text> {
   application = Registration.parse(name, "Eve")
   match judge(policy.parse(policy_file), register.parse(names_file), application, show_all) {
-    :allowed => []
+    :allowed(_) => []
     :bad_length => panic("the test's name is within its limits")
     :blocked(found) => found.flat_map(clash => as_model(clash).spellings)
   }
@@ -52,7 +52,10 @@ fn expect_models_verdict(world: model.World, entries: [model.Entry], applicant: 
   is_valid = world.allows_length(applicant.name)
   match judge(policy.parse(world.policy_file()), registrations, application, show_all) {
     :bad_length => expect not is_valid
-    :allowed => expect is_valid and expected.is_empty()
+    :allowed(size) => {
+      expect is_valid and expected.is_empty()
+      expect size.decimal() == "{world.bundle(applicant.name).size}"
+    }
     :blocked(found) => {
       expect is_valid and not found.is_empty()
       expect found.map(clash => as_model(clash)) == expected

@@ -65,7 +65,7 @@ fn check(policy: Policy, names: [Registration], name: Str, owner: Str, show: Sho
   }
 
   verdict = clashes.judge(policy, names, application, show)
-  exit_code: u8 = if verdict is :allowed { 0 } else { 1 }
+  exit_code: u8 = if verdict is :allowed(..) { 0 } else { 1 }
   Answer { output: report.verdict(policy, application, verdict), exit_code }
 }
 

@@ -41,10 +41,7 @@ pub fn sizes(policy: Policy, registrations: [Registration]) -> Text {
 
 pub fn verdict(policy: Policy, application: Registration, decided: Verdict) -> Text {
   match decided {
-    :allowed => {
-      size = variants.bundle_size(policy, application.name)
-      "Allowed: {application} would reserve {spellings(size)}.\n"
-    }
+    :allowed(size) => "Allowed: {application} would reserve {spellings(size)}.\n"
     :bad_length => {
       length = application.name.size.with_noun("letter", "letters")
       limits = "{policy.limits.shortest} to {policy.limits.longest}"

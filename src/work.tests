@@ -33,7 +33,7 @@ fn refusal(rulebook: Policy, names: [Registration]) -> TooCostly? {
 
 fn is_allowed(rulebook: Policy, names: [Registration], application: Registration) -> Bool {
   _ = variants.bundle_size(rulebook, application.name) catch _ { return false }
-  (clashes.judge(rulebook, names, application, 3) is :allowed) catch _ { false }
+  (clashes.judge(rulebook, names, application, 3) is :allowed(..)) catch _ { false }
 }
 
 test "a budget can be spent to its last step, and no further" {
