@@ -10,16 +10,24 @@ part proofs/index
 
 data Entry { name: [Char], position: Size }
 
-// The sorted entries act as a trie. `undo` is the table with each substitution turned around.
+spec fn are_in_order(entries: [Entry], start: Int, end: Int) -> Bool {
+  0 <= start <= end <= entries.size and every j in start..end {
+    every i in start..j { entries[i].name <= entries[j].name }
+  }
+}
+
+// Sorted entries act as a trie. Those after the first `settled` were added lately, and are a trie
+// of their own, so that adding one moves few others. `undo` is the table with each substitution
+// turned around.
 pub type Index {
   entries: List<Entry>,
+  settled: Size,
   undo: Table,
   pub readonly table: ProofOnly<Table>,
   pub readonly registrations: ProofOnly<List<Registration>>,
 }
-  claim every j in 0..@entries.size {
-    every i in 0..j { @entries[i].name <= @entries[j].name }
-  }
+  claim are_in_order(@entries, 0, @settled) and are_in_order(@entries, @settled, @entries.size)
+  claim @entries.size == @registrations.size
   claim every position, registration in @registrations {
     any entry in @entries {
       entry.position == position and entry.name == registration.name
@@ -48,6 +56,7 @@ pub fn Index.new(table: Table, registrations: [Registration]) -> Index {
   turned =
     table.all().map(each => Substitution { original: each.replacement, replacement: each.original })
   Index {
+    settled: entries.size,
     entries,
     undo: Table.of(turned),
     table: proof_only(table),
@@ -55,7 +64,22 @@ pub fn Index.new(table: Table, registrations: [Registration]) -> Index {
   }
 }
 
-// A node of the trie: the entries from `start` up to `end`, which have the same first `depth`
+// Adds a name to the end of the register. Only tests set `max_unsettled`.
+pub fn Index.add(edit self, registration: Registration, max_unsettled: Size = 4096) {
+  from registration
+
+  claim identical(@table, old @table) and @registrations == old @registrations + [registration]
+
+  earlier = @entries[@settled..].partition_point(entry => entry.name <= registration.name)
+  @entries.insert(@settled + earlier, Entry { name: registration.name, position: @entries.size })
+  @registrations = proof_only(@registrations + [registration])
+  if @entries.size - @settled > max_unsettled {
+    @entries.sort_by(entry => entry.name)
+    @settled = @entries.size
+  }
+}
+
+// A node of a trie: the entries from `start` up to `end`, which have the same first `depth`
 // letters.
 data Node { start: Size, end: Size, depth: Size }
 
@@ -206,7 +230,7 @@ fn Index.add_ended(self, node: Node, edit found: Set<Size>) {
 
 // Returns the positions of the names from entry `start` up to `end` that may share a spelling.
 fn Index.search(self, bundle: Automaton, start: Size, end: Size, max_steps: Size) -> Set<Size> {
-  proved require start <= end <= @entries.size
+  proved require are_in_order(@entries, start, end)
   claim if succeeds {
     every i in start..end {
       if @shares(bundle, i) { result.has(@entries[i].position) }
@@ -231,6 +255,21 @@ fn Index.search(self, bundle: Automaton, start: Size, end: Size, max_steps: Size
     if @leads_to(bundle, root, i) { found.has(@entries[i].position) }
   } by {
     is_found(self, bundle, root, found, seen, i)
+  }
+
+  found
+}
+
+fn Index.search_both_tries(self, bundle: Automaton, max_steps: Size) -> Set<Size> {
+  claim if succeeds {
+    every i in 0..@entries.size {
+      if @shares(bundle, i) { result.has(@entries[i].position) }
+    }
+  }
+
+  var found = @search(bundle, 0, @settled, max_steps)
+  if @settled < @entries.size {
+    found.add_all(@search(bundle, @settled, @entries.size, max_steps))
   }
 
   found
@@ -271,7 +310,7 @@ pub fn Index.candidates(self, bundle: Automaton, max_steps: Size) -> List<Size> 
 
   // The work of one search grows with the register, so running out mustn't refuse anything. Nor may
   // it change which names are found, since comparing one of them might be refused.
-  found = @search(bundle, 0, @entries.size, max_steps) catch Exhausted(_) {
+  found = @search_both_tries(bundle, max_steps) catch Exhausted(_) {
     @search_singly(bundle, max_steps)
   }
 

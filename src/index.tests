@@ -1,4 +1,6 @@
+import ./model
 import ./register
+import ./samples
 import ./variants
 
 fn candidates(rules: Str, names: Str, name: Str) -> List<Text> {
@@ -17,4 +19,26 @@ test "names that only start alike are passed over" {
 
 test "substitutions needn't line up in the two names" {
   expect candidates("x -> ab\ny -> bc", "ay xc ax", "xc") == ["ay", "xc"]
+}
+
+type Few = Int where 0 <= it <= 8
+
+test "an index that grew finds what a new one would" (
+  seed: u64,
+  at_first: Few,
+  max_unsettled: Few,
+) {
+  sample = samples.wide(seed)
+  rulebook = policy.parse(sample.world.policy_file())
+  names = register.parse(model.names_file(sample.entries))
+  first = names.first_items(at_first)
+  var grown = Index(rulebook.table, first)
+  for name in names[first.size..] { grown.add(name, max_unsettled) }
+
+  whole = Index(rulebook.table, names)
+  for each in names {
+    bundle = variants.bundle(rulebook, each.name)
+    expect grown.candidates(bundle, rulebook.max_steps)
+      == whole.candidates(bundle, rulebook.max_steps)
+  }
 }
