@@ -310,3 +310,82 @@ pub fn intersect(left: Automaton, right: Automaton, edit budget: Budget) -> Auto
 
   build(Both { left, right }, edit budget)
 }
+
+// Follows one automaton, and all the `removed` ones beside it. A place is a state of the first, and
+// a follower for each of the others that has a path for the same letters.
+type Without { kept: read Automaton, removed: [Automaton] }
+
+data Follower { which: Size, id: Size }
+
+spec fn Without.any_accepts(self, followers: [Follower], word: [Char]) -> Bool {
+  any each in followers {
+    @removed.get(each.which) is some(automaton) and automaton.accepts_from(each.id, word)
+  }
+}
+
+fn Without.after(self, followers: [Follower], letter: Char, edit budget: Budget) -> List<Follower> {
+  claim if succeeds {
+    every word: List<Char> {
+      if word.size > 0 and word[0] == letter {
+        @any_accepts(followers, word) == @any_accepts(result, word[1..])
+      }
+    }
+  }
+
+  var next = List<Follower>()
+  for each in followers {
+    state = @removed[each.which].states[each.id]
+    budget.spend(:scan, state.edges.size)
+    if state.after(letter) is some(id) { next.push(Follower { which: each.which, id }) }
+  }
+
+  budget.spend(:follower, followers.size)
+  next
+}
+
+Without is Walk {
+  Place = (Size, List<Follower>)
+
+  spec fn spells(self, word: [Char]) -> Bool {
+    @kept.accepts(word) and every automaton in @removed { not automaton.accepts(word) }
+  }
+
+  spec fn finishes(self, place: (Size, List<Follower>), word: [Char]) -> Bool {
+    @kept.accepts_from(place.0, word) and not @any_accepts(place.1, word)
+  }
+
+  fn start(self) -> (Size, List<Follower>) {
+    (0, List.filled_by(@removed.size, which => Follower { which, id: 0 }))
+  }
+
+  fn is_end(self, place: (Size, List<Follower>)) -> Bool {
+    @kept.states[place.0].is_end
+      and not place.1.any(each => @removed[each.which].states[each.id].is_end)
+  }
+
+  fn moves(
+    self,
+    place: (Size, List<Follower>),
+    edit budget: Budget,
+  ) -> List<Move<(Size, List<Follower>)>> {
+    var moves = List<Move<(Size, List<Follower>)>>()
+    for edge in @kept.states[place.0].edges {
+      followers = @after(place.1, edge.letter, edit budget)
+      moves.push(Move { letter: edge.letter, to: (edge.to, followers) })
+    }
+
+    moves
+  }
+}
+
+// Returns the spellings that are in `kept` and in none of the `removed`.
+pub fn subtract(kept: Automaton, removed: [Automaton], edit budget: Budget) -> Automaton {
+  claim if succeeds {
+    every word: List<Char> {
+      result.accepts(word)
+        == (kept.accepts(word) and every each in removed { not each.accepts(word) })
+    }
+  }
+
+  build(Without { kept, removed }, edit budget)
+}

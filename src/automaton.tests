@@ -83,3 +83,18 @@ test "a path that leads to no word is passed over" {
   both = intersection_of(["aaa", "b"], ["aab", "b"])
   expect first_texts(both, 5) == ["b"]
 }
+
+type FewLists = List<List<List<Letter>>> where it.size <= 4
+
+test "a subtraction leaves the words that none of the others has" (
+  kept: List<List<Letter>>,
+  removed: FewLists,
+) {
+  left =
+    Set.of(texts(kept.filter(word => not removed.any(words => words.has(word))))).keys().sorted()
+  var budget = Budget(work.max_steps)
+  others = removed.map(words => automaton_of(texts(words)))
+  rest = subtract(automaton_of(texts(kept)), others, edit budget)
+  expect first_texts(rest, left.size + 1) == left
+  expect count_text(rest) == "{left.size}"
+}

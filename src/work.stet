@@ -11,6 +11,7 @@ pub table Task | steps: Size {
   substitution | 3    // See whether a substitution applies.
   store        | 11   // Keep a copy of one letter, or 64 bits of a count.
   lookup       | 20   // Follow a letter or a substitution through the index.
+  follower     | 40   // Follow a letter in a bundle whose spellings aren't new.
   edge         | 100  // Add an edge to an automaton.
   move         | 300  // Follow one way of writing a letter.
   mark         | 500  // See whether a mark keeps a spelling normal.
