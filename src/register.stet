@@ -40,12 +40,16 @@ pub fn Registration.parse(name: Str, owner: Str) -> Registration {
   Registration { name: letters, owner: parse_owner(owner) }
 }
 
-// Returns none for a blank line or a comment.
-fn parse_line(line: Str) -> Registration? {
+// Returns the name and the owner as they were typed, or none for a blank line or a comment.
+fn split_line(line: Str) -> (Str, Str)? {
   policy.require_one_line(line)
   content = unicode.trim(line)
   if content.is_empty() or content.starts_with("#") { return none }
-  (name, owner) = unicode.split_prefix_where(content, letter => not letter.is_space())
+  unicode.split_prefix_where(content, letter => not letter.is_space())
+}
+
+fn parse_line(line: Str) -> Registration? {
+  (name, owner) = try split_line(line)
   Registration.parse(name, owner)
 }
 
@@ -58,4 +62,25 @@ pub fn parse(text: Str) -> List<Registration> {
   }
 
   registrations.keys()
+}
+
+pub type Request = valid(Registration) | mistaken(message: Text)
+
+pub data Application { line: Int, request: Request }
+
+// Reads the same kind of file, but keeps each repeat, and each line whose name or owner is a
+// mistake.
+pub fn parse_applications(text: Str) -> List<Application> {
+  var applications = List<Application>()
+  for index, line in text.lines() {
+    typed = split_line(line) catch mistake { fail Mistake { ..mistake, line: index + 1 } }
+    (name, owner) = typed else continue
+    request = Request.valid(Registration.parse(name, owner)) catch mistake {
+      Request.mistaken(mistake.message)
+    }
+
+    applications.push(Application { line: index + 1, request })
+  }
+
+  applications
 }

@@ -85,3 +85,18 @@ test "an owner is read whole, unless a comment could start anywhere in it" (
     expect Registration.parse("bar", typed).owner == words.join(" ")
   }
 }
+
+test "each application is kept with its line, even a repeat or a mistake" {
+  request = Request.valid(Registration.parse("bär", "Ann"))
+  expect parse_applications("# Thursday\nbär Ann\r\n\nbonn\n BÄR  Ann") == [
+    Application { line: 2, request },
+    Application { line: 4, request: :mistaken("a name needs an owner") },
+    Application { line: 5, request },
+  ]
+}
+
+test "no application is lost behind another kind of line ending" {
+  ending = each("\r", "\u{b}", "\u{c}", "\u{85}", "\u{2028}", "\u{2029}")
+  first = each("bär Ann", "# Thursday", "köln.de")
+  expect parse_applications("bonn\n{first}{ending}baer Bob") fails Mistake { line: some(2), .. }
+}
