@@ -1,10 +1,11 @@
 // These tests lower the limit, so that some of the drawn names and pairs meet it and some don't.
 import random
 import ./clashes
+import ./day { Ruling }
 import ./impact
 import ./index { Index }
 import ./policy { Policy }
-import ./register { Registration }
+import ./register { Application, Registration }
 import ./variants
 
 type FewSteps = Int where 500_000 <= it <= 3_500_000
@@ -28,6 +29,15 @@ fn draw_names(seed: u64) -> List<Registration> {
 
 fn refusal(rulebook: Policy, names: [Registration]) -> TooCostly? {
   _ = clashes.among(rulebook, names, 3) catch cause { return cause }
+  none
+}
+
+fn checks_refusal(
+  rulebook: Policy,
+  names: [Registration],
+  application: Registration,
+) -> TooCostly? {
+  _ = clashes.judge(rulebook, names, application, 3) catch cause { return cause }
   none
 }
 
@@ -89,6 +99,36 @@ test "an application that's allowed never stops a later search for clashes" (
 
   expect clashes.among(strict, held, 3) == []
   expect clashes.among(strict, held.reversed(), 3) == []
+}
+
+test "a day's application gets check's verdict, and is refused only if check would be" (
+  seed: u64,
+  steps: FewSteps,
+) {
+  set_time_limit(120s)
+  (rulebook, names) = (crossing_policy(), draw_names(seed))
+  strict = limited(rulebook, steps)
+  outcome = day.judge_in_order(
+    strict,
+    [],
+    names.map(each => Application { line: 1, request: :valid(each) }),
+    3,
+  )
+  var held = List<Registration>()
+  for at, application in names {
+    ruling = outcome.rulings[at]
+    if ruling is :too_costly(cause) {
+      other = held.filter(each => cause == :pair(application.name, each.name))
+      expect checks_refusal(strict, other, application) == cause
+    } else {
+      expect ruling == Ruling.judged(application, clashes.judge(rulebook, held, application, 3))
+    }
+
+    if ruling.is_allowed() { held.push(application) }
+  }
+
+  expect outcome.added == held
+  expect clashes.among(strict, held, 3) == []
 }
 
 test "a register of any size is answered if its names and pairs are cheap" {

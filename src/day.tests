@@ -1,0 +1,65 @@
+fn outcome_of(rulebook: Policy, names: Str, applications: Str) -> Outcome {
+  judge_in_order(rulebook, register.parse(names), register.parse_applications(applications), 1)
+}
+
+fn Outcome.summary(self) -> Text {
+  "{@added.map(each => "{each}").join(", ")}: {@newly_reserved}"
+}
+
+test "the first to apply gets the spellings, and one who's blocked holds nothing" {
+  rulebook = policy.parse("max-length 20\nö -> oe\nö -> o")
+  outcome = outcome_of(rulebook, "moeller Ann", "möller Bob\nmoller Cy\nmöller Ann")
+  expect outcome.rulings.map(ruling => ruling.is_allowed()) == [false, true, false]
+  expect outcome.summary() == "moller (Cy): 1"
+}
+
+test "a spelling that's reserved twice over counts once, and a repeat is added once" {
+  rulebook = policy.parse("max-length 20\né -> e")
+  outcome = outcome_of(rulebook, "ete Ann", "éte Ann\neté Ann\nété Ann\néte Ann\nete Ann")
+  expect outcome.rulings.all(ruling => ruling.is_allowed())
+  expect outcome.summary() == "éte (Ann), eté (Ann), été (Ann): 3"
+}
+
+fn overlapping() -> Policy {
+  Policy {
+    ..policy.parse("max-length 20\no -> oo\no -> u\nu -> uu\nu -> o\no -> a\nu -> a"),
+    max_steps: 50_000,
+  }
+}
+
+test "an application that's too costly to count is refused, and holds nothing" {
+  outcome = outcome_of(overlapping(), "", "oouuuououu Eve\naaaaaaaaaa Bob")
+  expect outcome.rulings[0] == :too_costly(:name("oouuuououu".char_list()))
+  expect outcome.summary() == "aaaaaaaaaa (Bob): 1"
+}
+
+test "an application that's too long is refused for that, however costly it is" {
+  expect outcome_of(overlapping(), "", "{"oou".repeat(7)} Eve").rulings[0]
+    is :judged(_, :bad_length)
+}
+
+test "a registered name that's too costly stops the day, but only if it's needed" {
+  owner = each("Ann", "Bob")
+  expect outcome_of(overlapping(), "oouuuououu Ann", "aaaaaaaaaa {owner}") fails TooCostly.name([
+    'o',
+    'o',
+    ..,
+  ])
+  expect outcome_of(overlapping(), "oouuuououu Ann", "paris {owner}").summary()
+    == "paris ({owner}): 1"
+}
+
+test "an application whose new spellings are too costly to count is refused, and holds nothing" {
+  // The name at `at` has the spellings with "a" both there and ten letters on, so the first ten
+  // letters of a spelling can leave any subset of the names in play.
+  names =
+    List.filled_by(10, at => "{"{"x".repeat(at)}a{"x".repeat(9 - at)}".repeat(2)} Ann\n").join("")
+  applications = "{"x".repeat(20)} Ann\n{"b".repeat(20)} Bob"
+  rulebook = policy.parse("max-length 20\nx -> a\nx -> b")
+  expect outcome_of(rulebook, names, applications).summary()
+    == "{"x".repeat(20)} (Ann): {8.pow(10)}"
+
+  outcome = outcome_of(Policy { ..rulebook, max_steps: 500_000 }, names, applications)
+  expect outcome.rulings[0] == :too_costly(:name("x".repeat(20).char_list()))
+  expect outcome.summary() == "{"b".repeat(20)} (Bob): 1"
+}
