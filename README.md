@@ -57,6 +57,20 @@ for it. NOTES.md has the finer points.
     Blocked: soeren (Eve Ltd) clashes with 1 name.
       with sören (Sören Brandt) it shares 2 spellings: soeren, sören
 
+`apply` judges a file of applications, which is written like a names file, first come, first served.
+Each is judged as `check` would judge it once those allowed before it had joined the register. A line
+with a mistaken name or owner is refused, and doesn't hold up the rest. "Newly reserved" counts each
+spelling once that an allowed application has and no registered name had.
+
+    $ tmp/variants apply example/policy.txt example/names.txt example/applications.txt
+    4 applications: 2 allowed, 1 blocked, 1 refused.
+    Newly reserved: 2 spellings.
+    line 2: Allowed: grünkohl (Ann Lee) would reserve 2 spellings.
+    line 3: Blocked: gruenkohl (Bob) clashes with 1 name.
+      with grünkohl (Ann Lee) it shares 2 spellings: gruenkohl, grünkohl
+    line 4: Allowed: gruenkohl (Ann Lee) would reserve 2 spellings.
+    line 5: Refused: a name needs an owner
+
 `impact` shows what adding one or more substitutions would do. It changes no file.
 
     $ tmp/variants impact example/policy.txt example/names.txt "ø = oe"
@@ -67,10 +81,10 @@ for it. NOTES.md has the finer points.
     Existing clashes that grow: 0
 
 A clash shows its first three spellings, or N with `--show N`. The exit code is 1 if `clashes` finds
-one, `check` doesn't allow the name or `impact` finds a new clash. It's 2 for bad input or a name
-that's too costly, 3 if output was lost, and otherwise 0. A script that passes on other people's
-applications should write `check -- POLICY NAMES NAME OWNER`, or a name or an owner of `-h` would
-print the help and exit with 0.
+one, `check` or `apply` doesn't allow an application, or `impact` finds a new clash. It's 2 if bad
+input or a name that's too costly stops the run, 3 if output was lost, and otherwise 0. A script that
+passes on other people's applications should write `check -- POLICY NAMES NAME OWNER`, or a name or
+an owner of `-h` would print the help and exit with 0.
 
 With a German table and a million names, the commands take from 2 to 17 seconds on four cores, and
 up to 500 MB.

@@ -29,7 +29,7 @@ fn Ledger.add(edit self, registration: Registration) {
   from registration
 
   if not @listed.add(registration) { return }
-  @held.push(registration)
+  @held.push(copy registration)
   @index.add(registration)
 }
 

@@ -3,9 +3,10 @@ import cli
 import io
 import system
 import ./clashes { ShowCount }
+import ./day
 import ./impact
 import ./policy { Mistake, Policy, Substitution }
-import ./register { Registration }
+import ./register { Application, Registration }
 import ./report
 import ./work { TooCostly }
 
@@ -17,6 +18,8 @@ type Command =
   | clashes(policy: cli.File, names: cli.File, Detail)
   // allow or block an application
   | check(policy: cli.File, names: cli.File, name: Text, owner: Text, Detail)
+  // judge a file of applications, first come, first served
+  | apply(policy: cli.File, names: cli.File, applications: cli.File, Detail)
   // show the effect of adding substitutions, such as "ø = oe"
   | impact(policy: cli.File, names: cli.File, substitution: Proposals, Detail)
 
@@ -49,6 +52,12 @@ fn read_names(file: cli.File) -> List<Registration> {
   register.parse(read_text(file)) catch Mistake(mistake) { fail locate(mistake, file.text()) }
 }
 
+fn read_applications(file: cli.File) -> List<Application> {
+  register.parse_applications(read_text(file)) catch Mistake(mistake) {
+    fail locate(mistake, file.text())
+  }
+}
+
 data Answer { output: Text, exit_code: u8 = 0 }
 
 fn list_clashes(policy: Policy, names: [Registration], show: ShowCount) -> Answer {
@@ -67,6 +76,17 @@ fn check(policy: Policy, names: [Registration], name: Str, owner: Str, show: Sho
   verdict = clashes.judge(policy, names, application, show)
   exit_code: u8 = if verdict is :allowed(..) { 0 } else { 1 }
   Answer { output: report.verdict(policy, application, verdict), exit_code }
+}
+
+fn apply(
+  policy: Policy,
+  names: [Registration],
+  applications: [Application],
+  show: ShowCount,
+) -> Answer {
+  outcome = day.judge_in_order(policy, names, applications, show)
+  exit_code: u8 = if outcome.rulings.all(ruling => ruling.is_allowed()) { 0 } else { 1 }
+  Answer { output: report.day_summary(policy, applications, outcome), exit_code }
 }
 
 fn parse_proposal(proposal: Str) -> List<Substitution> {
@@ -94,6 +114,14 @@ fn run(command: Command) -> Answer {
     }
     :check(policy_file, names, name, owner, detail) => {
       check(read_policy(policy_file), read_names(names), name, owner, detail.show)
+    }
+    :apply(policy_file, names, applications, detail) => {
+      apply(
+        read_policy(policy_file),
+        read_names(names),
+        read_applications(applications),
+        detail.show,
+      )
     }
     :impact(policy_file, names, proposals, detail) => {
       try_adding(read_policy(policy_file), read_names(names), proposals, detail.show)

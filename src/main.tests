@@ -180,6 +180,150 @@ test "an application has to be a valid name" with scenarios {
   })
 }
 
+const german_policy = "min-length 3\nmax-length 20\nä = ae\nö = oe\nü = ue\nß = ss\n"
+
+fn with_day(rules: Str, names: Str, applications: Str, scene: fn()) {
+  files = [("policy", rules.bytes), ("names", names.bytes), ("day", applications.bytes)]
+  scenarios.run(main, autostart: false, files: files, scene)
+}
+
+test "each application gets a verdict, and a bad one doesn't hold up the rest" with scenarios {
+  applications = """
+    # Thursday
+    grünkohl Ann
+    Gruenkohl Bob
+
+    mueller Eve
+    ab Eve
+    köln.de Eve
+    bonn
+    bonn Cy # paid
+    bonn Dee
+
+    """
+  stdout = """
+    8 applications: 2 allowed, 2 blocked, 4 refused.
+    Newly reserved: 3 spellings.
+    line 2: Allowed: grünkohl (Ann) would reserve 2 spellings.
+    line 3: Blocked: gruenkohl (Bob) clashes with 1 name.
+      with grünkohl (Ann) it shares 2 spellings: gruenkohl, grünkohl
+    line 5: Blocked: mueller (Eve) clashes with 1 name.
+      with müller (Müller GmbH) it shares 2 spellings: mueller, müller
+    line 6: Refused: ab (Eve) has 2 letters, and a name must have 3 to 20.
+    line 7: Refused: a name can't have a dot, so leave off the registry's ending
+    line 8: Refused: a name needs an owner
+    line 9: Refused: an owner can't have # as a word: in a names file, a comment needs a line of its own
+    line 10: Allowed: bonn (Dee) would reserve 1 spelling.
+
+    """
+  with_day(german_policy, "müller Müller GmbH\n", applications, () => {
+    expect run_command("apply policy names day") == CommandResult { exit_code: 1, stdout }
+  })
+}
+
+test "only an application that's allowed blocks later ones" with scenarios {
+  applications = "möller Bob\nmoller Cy\nmöller Dee\nmöller Ann\nmöller Bob\ntür Bob\ntuer Cy\n"
+  stdout = """
+    7 applications: 2 allowed, 5 blocked, 0 refused.
+    Newly reserved: 3 spellings.
+    line 1: Blocked: möller (Bob) clashes with 1 name.
+      with moeller (Ann) it shares 1 spelling: moeller
+    line 2: Allowed: moller (Cy) would reserve 1 spelling.
+    line 3: Blocked: möller (Dee) clashes with 2 names.
+      with moeller (Ann) it shares 1 spelling: moeller
+      with moller (Cy) it shares 1 spelling: moller
+    line 4: Blocked: möller (Ann) clashes with 1 name.
+      with moller (Cy) it shares 1 spelling: moller
+    line 5: Blocked: möller (Bob) clashes with 2 names.
+      with moeller (Ann) it shares 1 spelling: moeller
+      with moller (Cy) it shares 1 spelling: moller
+    line 6: Allowed: tür (Bob) would reserve 2 spellings.
+    line 7: Blocked: tuer (Cy) clashes with 1 name.
+      with tür (Bob) it shares 2 spellings: tuer and 1 more
+
+    """
+  with_day("max-length 20\nö -> oe\nö -> o\nü = ue\n", "moeller Ann\n", applications, () => {
+    expect run_command("apply policy names day --show 1") == CommandResult { exit_code: 1, stdout }
+  })
+}
+
+test "an owner's overlapping bundles count once, and not for what's registered" with scenarios {
+  applications = "grüße Ann\ngrueße Ann\ngrüße Ann\ngrüsse Ann\nsüß Bob\n"
+  stdout = """
+    5 applications: 5 allowed, 0 blocked, 0 refused.
+    Newly reserved: 6 spellings.
+    line 1: Allowed: grüße (Ann) would reserve 3 spellings.
+    line 2: Allowed: grueße (Ann) would reserve 3 spellings.
+    line 3: Allowed: grüße (Ann) would reserve 3 spellings.
+    line 4: Allowed: grüsse (Ann) would reserve 1 spelling.
+    line 5: Allowed: süß (Bob) would reserve 4 spellings.
+
+    """
+  with_day("max-length 6\nü = ue\nß -> ss\n", "grüsse Ann\n", applications, () => {
+    expect run_command("apply policy names day") == CommandResult { stdout }
+  })
+}
+
+test "new spellings are counted exactly, though they're too many to list" with scenarios {
+  (plain, grave, acute) = ("e".repeat(40), "è".repeat(40), "é".repeat(40))
+  applications = "{grave} Ann\n{acute} Ann\n"
+  stdout = """
+    2 applications: 2 allowed, 0 blocked, 0 refused.
+    Newly reserved: 12,157,664,359,545,301,025 spellings.
+    line 1: Allowed: {grave} (Ann) would reserve 12,157,665,459,056,928,801 spellings.
+    line 2: Allowed: {acute} (Ann) would reserve 1,099,511,627,776 spellings.
+
+    """
+  with_day("max-length 63\ne = é\nè -> e\nè -> é\n", "{plain} Ann\n", applications, () => {
+    expect run_command("apply policy names day") == CommandResult { stdout }
+  })
+}
+
+test "an application that's too costly to count doesn't hold up the rest" with scenarios {
+  set_time_limit(120s)
+  applications = "{costly_name} Eve\nrom Bob\nrum Cy\n"
+  stdout = """
+    3 applications: 1 allowed, 1 blocked, 1 refused.
+    Newly reserved: 4 spellings.
+    line 1: Refused: {costly_name} is too costly to count
+    line 2: Allowed: rom (Bob) would reserve 4 spellings.
+    line 3: Blocked: rum (Cy) clashes with 1 name.
+      with rom (Bob) it shares 4 spellings: rom, room, roum and 1 more
+
+    """
+  with_day(overlapping_policy, "paris Ann\n", applications, () => {
+    expect run_command("apply policy names day") == CommandResult { exit_code: 1, stdout }
+  })
+}
+
+test "a day may have one application, or none" with scenarios {
+  stdout = """
+    1 application: 1 allowed, 0 blocked, 0 refused.
+    Newly reserved: 1 spelling.
+    line 1001: Allowed: bonn (Ann) would reserve 1 spelling.
+
+    """
+  with_day(german_policy, "", "{"\n".repeat(1000)}bonn Ann", () => {
+    expect run_command("apply policy names day") == CommandResult { stdout }
+    write_file("day", "# Sunday\n")
+    expect run_command("apply policy names day") == CommandResult {
+      stdout: "0 applications: 0 allowed, 0 blocked, 0 refused.\nNewly reserved: 0 spellings.\n",
+    }
+  })
+}
+
+test "a day gets no report if a file can't be read whole" with scenarios {
+  with_day(german_policy, "bonn Ann\n", "bär Ann\n", () => {
+    expect run_command("apply policy names x") == refusal("x: no such file or folder")
+    write_file("x", [u8(0xe4), ' ', 'A'])
+    expect run_command("apply policy names x") == refusal("x: it isn't UTF-8 text")
+    write_file("x", "bär Ann\nköln Bob\rbonn Cy\n")
+    expect run_command("apply policy names x") == refusal("x:2: lines have to end with LF or CR LF")
+    write_file("x", "bonn\n")
+    expect run_command("apply policy x day") == refusal("x:1: a name needs an owner")
+  })
+}
+
 test "impact shows the bundles and the clashes that would grow" with scenarios {
   expected = """
     Bundles that grow: 3 of 9
@@ -346,6 +490,73 @@ test "check prints the model's verdict" (seed: u64, show: FewShown) with scenari
   with_files(world, entries[1..], () => {
     expect run_command("check policy names {applicant.name} {applicant.owner} --show {show}")
       == models_check(world, entries[1..], applicant, show)
+  })
+}
+
+fn models_apply(
+  world: model.World,
+  entries: [model.Entry],
+  applicants: [model.Entry],
+  show: Size,
+) -> CommandResult {
+  var held = copy entries, reserved = Set<Text>(), verdicts = List<Text>()
+  for at, applicant in applicants {
+    checked = models_check(world, held, applicant, show)
+    verdicts.push("line {at + 1}: {checked.stdout}")
+    if checked.exit_code == 0 {
+      held.push(applicant)
+      reserved.extend(world.bundle(applicant.name))
+    }
+  }
+
+  fresh = reserved.difference(Set.of(entries.flat_map(entry => world.bundle(entry.name))))
+  totals = ["Allowed", "Blocked", "Refused"].map(word => {
+    "{verdicts.count(verdict => verdict.contains(word))} {word.lower_ascii()}"
+  })
+
+  stdout = "{applicants.size} applications: {totals.join(", ")}.\n"
+    + "Newly reserved: {spellings(fresh.size)}.\n{verdicts.join("")}"
+  CommandResult {
+    exit_code: if held.size == entries.size + applicants.size { 0 } else { 1 },
+    stdout,
+  }
+}
+
+type Scripts = wide | joining | nearly_encoded
+
+// Many of a sample's names are variants of the one before, so the register takes every third. With
+// one owner nobody is blocked, and the bundles overlap the most.
+fn draw_day(
+  seed: u64,
+  scripts: Scripts,
+  has_one_owner: Bool,
+) -> (samples.Sample, List<model.Entry>) {
+  var sample = match scripts {
+    :wide => samples.wide(seed)
+    :joining => samples.joining(seed)
+    :nearly_encoded => samples.nearly_encoded(seed)
+  }
+
+  if has_one_owner {
+    for edit entry in sample.entries { entry.owner = "ann" }
+  }
+
+  entries = List.filled_by(5, at => sample.entries[3 * at + 1])
+  (samples.Sample { world: sample.world, entries }, sample.entries + sample.entries[..3])
+}
+
+test "apply prints the model's verdicts and totals" (
+  seed: u64,
+  scripts: Scripts,
+  has_one_owner: Bool,
+  show: FewShown,
+) with scenarios {
+  set_time_limit(120s)
+  (samples.Sample { world, entries }, applicants) = draw_day(seed, scripts, has_one_owner)
+  with_files(world, entries, () => {
+    write_file("day", model.names_file(applicants))
+    expect run_command("apply policy names day --show {show}")
+      == models_apply(world, entries, applicants, show)
   })
 }
 

@@ -3,9 +3,10 @@ import big { Nat }
 import parallel
 import unicode
 import ./clashes { Clash, Verdict }
+import ./day { Outcome, Ruling }
 import ./impact { Impact }
 import ./policy { Policy }
-import ./register { Registration }
+import ./register { Application, Registration }
 import ./variants
 
 fn with_commas(count: Nat) -> Text { count.decimal().with_commas() }
@@ -52,6 +53,29 @@ pub fn verdict(policy: Policy, application: Registration, decided: Verdict) -> T
       "Blocked: {application} clashes with {found.size.with_noun("name", "names")}.\n{lines.join("")}"
     }
   }
+}
+
+fn ruling(policy: Policy, decided: Ruling) -> Text {
+  match decided {
+    :judged(application, its_verdict) => verdict(policy, application, its_verdict)
+    :mistaken(message) => "Refused: {message}\n"
+    :too_costly(cause) => "Refused: {cause.message()}\n"
+  }
+}
+
+pub fn day_summary(policy: Policy, applications: [Application], outcome: Outcome) -> Text {
+  allowed = outcome.rulings.count(each => each.is_allowed())
+  blocked = outcome.rulings.count(each => each is :judged(_, :blocked(_)))
+  refused = applications.size - allowed - blocked
+  var text = "{applications.size.with_noun("application", "applications")}: "
+  text += "{allowed.with_commas()} allowed, {blocked.with_commas()} blocked, "
+  text += "{refused.with_commas()} refused.\n"
+  text += "Newly reserved: {spellings(outcome.newly_reserved)}.\n"
+  for at, application in applications {
+    text += "line {application.line}: {ruling(policy, outcome.rulings[at])}"
+  }
+
+  text
 }
 
 pub fn clash_list(name_count: Size, found: [Clash]) -> Text {

@@ -1,0 +1,5 @@
+# In order of arrival
+grünkohl    Ann Lee
+gruenkohl   Bob
+gruenkohl   Ann Lee
+bonn
