@@ -65,5 +65,9 @@ None.
   one of those names: another owner's, or the applicant's own once new spellings have to be counted.
 - An allowed application that's listed with its owner already reserves nothing new, and a later one
   that it blocks is shown it once.
-- Runs that save to the same file take turns, and each reads NAMES when its turn comes.
+- Runs that save to the same file take turns, and each reads NAMES when its turn comes. If another
+  program changes FILE during a run, the run exits with 2 and saves nothing. Such a program takes no
+  turn, so a change that it makes in the instant before the save can't be seen, and is lost.
+- A save that fails after FILE was replaced is undone. If the disk refuses that too, a second message
+  says so.
 - `--save` writes FILE even if no application is allowed.

@@ -71,6 +71,10 @@ spelling once that an allowed application has and no registered name had.
     line 4: Allowed: gruenkohl (Ann Lee) would reserve 2 spellings.
     line 5: Refused: a name needs an owner
 
+It changes no file unless it's given `--save FILE`. FILE then gets the names file as it is, and a line
+for each allowed application that isn't in it yet. FILE may be the names file itself. It's saved whole
+or not at all, before the report is printed, and a run that exits with 2 leaves it as it was.
+
 `impact` shows what adding one or more substitutions would do. It changes no file.
 
     $ tmp/variants impact example/policy.txt example/names.txt "ø = oe"

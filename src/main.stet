@@ -8,6 +8,7 @@ import ./impact
 import ./policy { Mistake, Policy, Substitution }
 import ./register { Application, Registration }
 import ./report
+import ./saving
 import ./work { TooCostly }
 
 // Counts the spellings that a registry must reserve with each domain name, and finds clashes.
@@ -19,18 +20,26 @@ type Command =
   // allow or block an application
   | check(policy: cli.File, names: cli.File, name: Text, owner: Text, Detail)
   // judge a file of applications, first come, first served
-  | apply(policy: cli.File, names: cli.File, applications: cli.File, Detail)
+  | apply(policy: cli.File, names: cli.File, applications: cli.File, DayOptions)
   // show the effect of adding substitutions, such as "ø = oe"
   | impact(policy: cli.File, names: cli.File, substitution: Proposals, Detail)
 
 type Proposals = List<Text> where it.size > 0
 
+const usual_show = 3
+
 data Detail {
-  show: ShowCount = 3,  // how many shared spellings to show for each clash
+  show: ShowCount = usual_show,  // how many shared spellings to show for each clash
+}
+
+data DayOptions {
+  show: ShowCount = usual_show,  // how many shared spellings to show for each clash
+  save: cli.File?,               // write the names file here, with the allowed applications added
 }
 
 Command is cli.Cli
 Detail is cli.Cli
+DayOptions is cli.Cli { save as "--save FILE" }
 
 // The run has no answer, because of what it was given.
 type BadInput { message: Text }
@@ -48,9 +57,11 @@ fn read_policy(file: cli.File) -> Policy {
   policy.parse(read_text(file)) catch Mistake(mistake) { fail locate(mistake, file.text()) }
 }
 
-fn read_names(file: cli.File) -> List<Registration> {
-  register.parse(read_text(file)) catch Mistake(mistake) { fail locate(mistake, file.text()) }
+fn parse_names(text: Str, file: cli.File) -> List<Registration> {
+  register.parse(text) catch mistake { fail locate(mistake, file.text()) }
 }
+
+fn read_names(file: cli.File) -> List<Registration> { parse_names(read_text(file), file) }
 
 fn read_applications(file: cli.File) -> List<Application> {
   register.parse_applications(read_text(file)) catch Mistake(mistake) {
@@ -78,15 +89,35 @@ fn check(policy: Policy, names: [Registration], name: Str, owner: Str, show: Sho
   Answer { output: report.verdict(policy, application, verdict), exit_code }
 }
 
-fn apply(
+// Returns the answer, and the names file that it leads to.
+fn judge_day(
   policy: Policy,
-  names: [Registration],
+  names: cli.File,
   applications: [Application],
   show: ShowCount,
-) -> Answer {
-  outcome = day.judge_in_order(policy, names, applications, show)
+) -> (Answer, Text) {
+  text = read_text(names)
+  outcome = day.judge_in_order(policy, parse_names(text, names), applications, show)
   exit_code: u8 = if outcome.rulings.all(ruling => ruling.is_allowed()) { 0 } else { 1 }
-  Answer { output: report.day_summary(policy, applications, outcome), exit_code }
+  answer = Answer { output: report.day_summary(policy, applications, outcome), exit_code }
+  (answer, register.with_added(text, outcome.added))
+}
+
+fn apply(
+  policy: Policy,
+  names: cli.File,
+  applications: [Application],
+  options: DayOptions,
+) -> Answer {
+  file = options.save else return judge_day(policy, names, applications, options.show).0
+
+  // The file may be the register itself, which therefore isn't read until it's this run's turn.
+  saving.in_turn(
+    file.path(),
+    () => judge_day(policy, names, applications, options.show),
+  ) catch io.Error(e) {
+    fail BadInput { message: "{e.unquoted()}" }
+  }
 }
 
 fn parse_proposal(proposal: Str) -> List<Substitution> {
@@ -115,13 +146,8 @@ fn run(command: Command) -> Answer {
     :check(policy_file, names, name, owner, detail) => {
       check(read_policy(policy_file), read_names(names), name, owner, detail.show)
     }
-    :apply(policy_file, names, applications, detail) => {
-      apply(
-        read_policy(policy_file),
-        read_names(names),
-        read_applications(applications),
-        detail.show,
-      )
+    :apply(policy_file, names, applications, options) => {
+      apply(read_policy(policy_file), names, read_applications(applications), options)
     }
     :impact(policy_file, names, proposals, detail) => {
       try_adding(read_policy(policy_file), read_names(names), proposals, detail.show)

@@ -1,5 +1,5 @@
 // These tests run the real main on a simulated machine.
-import server/scenarios { CommandResult, run_command, start_command, write_file }
+import server/scenarios { CommandResult, read_file, run_command, start_command, write_file }
 import ./model
 import ./samples
 
@@ -321,6 +321,105 @@ test "a day gets no report if a file can't be read whole" with scenarios {
     expect run_command("apply policy names x") == refusal("x:2: lines have to end with LF or CR LF")
     write_file("x", "bonn\n")
     expect run_command("apply policy x day") == refusal("x:1: a name needs an owner")
+  })
+}
+
+test "saving keeps the register as it was typed, and adds each allowed name once" with scenarios {
+  names = "# The register\nmüller   Müller GmbH"
+  applications =
+    "BÄR   Ann   Lee\r\nbaer Bob\r\nmüller Müller GmbH\r\nmueller Müller GmbH\r\nbär Ann Lee\r\n"
+  stdout = """
+    5 applications: 4 allowed, 1 blocked, 0 refused.
+    Newly reserved: 2 spellings.
+    line 1: Allowed: bär (Ann Lee) would reserve 2 spellings.
+    line 2: Blocked: baer (Bob) clashes with 1 name.
+      with bär (Ann Lee) it shares 2 spellings: baer, bär
+    line 3: Allowed: müller (Müller GmbH) would reserve 2 spellings.
+    line 4: Allowed: mueller (Müller GmbH) would reserve 2 spellings.
+    line 5: Allowed: bär (Ann Lee) would reserve 2 spellings.
+
+    """
+  sizes = """
+    Name     Owner        Spellings
+    müller   Müller GmbH          2
+    bär      Ann Lee              2
+    mueller  Müller GmbH          2
+
+    """
+  file = each("names", "new")
+  with_day(german_policy, names, applications, () => {
+    expect run_command("apply policy names day") == CommandResult { exit_code: 1, stdout }
+    expect read_file("names") == names
+    expect run_command("apply policy names day --save {file}")
+      == CommandResult { exit_code: 1, stdout }
+    expect read_file(file) == "{names}\nbär Ann Lee\nmueller Müller GmbH\n"
+    expect run_command("sizes policy {file}") == CommandResult { stdout: sizes }
+    expect file == "names" or read_file("names") == names
+  })
+}
+
+test "the register is saved even if nothing is added" with scenarios {
+  names = "\u{feff}# Names\r\nbär Ann"
+  with_day(german_policy, names, "baer Bob\nbär Ann\n", () => {
+    write_file("new", "stale Eve\n")
+    expect run_command("apply policy names day --save new").exit_code == 1
+    expect read_file("new") == names
+  })
+}
+
+test "a run that stops leaves the file as it was" with scenarios {
+  set_time_limit(120s)
+  with_day(german_policy, "müller Müller GmbH\n", "bär Ann\nköln Bob\rbonn Cy\n", () => {
+    expect run_command("apply policy names day --save names")
+      == refusal("day:2: lines have to end with LF or CR LF")
+    expect read_file("names") == "müller Müller GmbH\n"
+
+    write_file("policy", "{overlapping_policy}o -> a\nu -> a\n")
+    write_file("names", "{costly_name} Eve\n")
+    write_file("day", "paris Ann\n{"a".repeat(63)} Bob\n")
+    expect run_command("apply policy names day --save new")
+      == refusal("{costly_name} is too costly to count")
+    expect read_file("new") is none
+  })
+}
+
+test "there's no report if the register can't be saved" with scenarios {
+  with_day(german_policy, "bonn Ann\n", "bär Ann\n", () => {
+    expect run_command("apply policy names day --save x/new")
+      == refusal("x/new: no such file or folder")
+  })
+}
+
+test "wherever the disk fails, the file changes just if there's a report" with scenarios {
+  (file, change) = (each("names", "new"), each(0..=20))
+  with_day(german_policy, "bonn Ann\n", "bär Ann\n", () => {
+    before = read_file(file)
+    scenarios.main_host().edit_disk(disk => { disk.failing_changes = [change] })
+    result = run_command("apply policy names day --save {file}")
+    if result.exit_code == 2 {
+      expect result.stdout == "" and read_file(file) == before
+      expect change < 20  // So no change was left out.
+    } else {
+      expect result.exit_code == 0 and read_file(file) == "bonn Ann\nbär Ann\n"
+    }
+  })
+}
+
+test "the register is saved whole or not at all" with scenarios {
+  set_time_limit(120s)
+  with_day(german_policy, "bonn Ann", "bär Ann\nköln Bob\n", () => {
+    scenarios.check_all_or_nothing("apply policy names day --save names")
+  })
+}
+
+test "two runs that save to one register lose no name, and let in no clash" with scenarios {
+  set_time_limit(120s)
+  with_day(german_policy, "bonn Ann\n", "grünkohl Ann\nbär Ann\n", () => {
+    write_file("other", "gruenkohl Bob\nköln Bob\n")
+    scenarios.check_concurrent(
+      "apply policy names day --save names",
+      "apply policy names other --save names",
+    )
   })
 }
 

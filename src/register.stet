@@ -84,3 +84,15 @@ pub fn parse_applications(text: Str) -> List<Application> {
 
   applications
 }
+
+// Returns a names file with a line for each added name at its end.
+pub fn with_added(text: Str, added: [Registration]) -> Text {
+  // Nothing that's in the file is lost or altered, and its last line isn't made longer.
+  claim text.bytes.is_prefix_of(result.bytes)
+  claim if 0 < text.size < result.size { text.ends_with("\n") or result[text.size] == '\n' }
+
+  var file = copy text
+  if added.size > 0 and text.size > 0 and not text.ends_with("\n") { file.add("\n") }
+  for each in added { file.add("{Text.from_chars(each.name)} {each.owner}\n") }
+  file
+}

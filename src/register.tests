@@ -100,3 +100,25 @@ test "no application is lost behind another kind of line ending" {
   first = each("bär Ann", "# Thursday", "köln.de")
   expect parse_applications("bonn\n{first}{ending}baer Bob") fails Mistake { line: some(2), .. }
 }
+
+test "a last line is ended only if another comes after it" {
+  added = parse("bär Ann")
+  expect with_added("", added) == "bär Ann\n"
+  expect with_added("# Names\r\n", added) == "# Names\r\nbär Ann\n"
+  expect with_added("# Names", added) == "# Names\nbär Ann\n"
+  expect with_added("# Names", []) == "# Names"
+}
+
+test "a saved name reads back the same, whatever character it or its owner has" {
+  set_time_limit(120s)
+  var added = Set<Registration>()
+  for code in 0..0x20000 {
+    char = Char.of(u32(code)) else continue
+    for (name, owner) in [("{char}", "Ann"), ("a{char}\u{307}", "Ann"), ("a", "{char}\u{307}")] {
+      _ = added.add(Registration.parse(name, owner) catch _ { continue })
+    }
+  }
+
+  text = "\u{feff}bonn Bob\r"
+  expect parse(with_added(text, added.keys())) == parse(text) + added.keys()
+}

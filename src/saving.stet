@@ -1,0 +1,37 @@
+// Replaces a file, whole or not at all.
+import io
+
+data Change { before: List<u8>?, after: List<u8> }
+
+// A save can fail at its last sync, when the file has been replaced already.
+fn undo(path: Path, change: Change) {
+  if not io.exists(path) or io.read(path) != change.after { return }
+  before = change.before else return io.remove(path)
+  io.update(path, now => {
+    if now != change.after[..] { fail io.error(path, :changed) }
+    copy before
+  })
+}
+
+// Waits for any other run that's saving the file, calls `prepare`, and saves the text from that.
+pub fn in_turn<T: Owned, E>(path: Path, prepare: readonly fn() -> (T, Text) fails E) -> T {
+  var prepared: T? = none, change: Change? = none
+  io.update(path, before => {
+    // Another program has changed the file. We can't start again, as an input may have been a pipe.
+    if prepared is not none { fail io.error(path, :changed) }
+    (value, text) = prepare()
+    prepared = value
+    change = Change { before, after: copy text.bytes }
+    text.into_bytes()
+  }) catch io.Error(e) {
+    if change is some(tried) and e.reason is not :changed {
+      undo(path, tried) catch cause {
+        io.print_error("variants: a failed save may not have been undone: {cause.unquoted()}")
+      }
+    }
+
+    fail e
+  }
+
+  prepared else panic("nothing is saved before it's prepared")
+}
