@@ -182,6 +182,16 @@ pub fn State.after(self, letter: Char) -> Size? {
   @edges.first_where(edge => edge.letter == letter)?.to
 }
 
+// Returns a number that's the same for equal automata, and seldom for others.
+pub fn Automaton.fingerprint(self) -> u64 {
+  var hash: u64 = 0
+  for state in @states {
+    for edge in state.edges { hash = (hash ^ u64(Int(edge.letter))) *% 0x100000001b3 }
+  }
+
+  hash
+}
+
 // Returns, for each state, the number of ways to finish a spelling from it.
 fn Automaton.counts(self, edit budget: Budget) -> List<Nat> {
   claim if succeeds { result.size == @states.size }
@@ -378,6 +388,20 @@ Without is Walk {
   }
 }
 
+// Returns the position of the automaton with the most spellings.
+fn find_largest(automata: [Automaton], edit budget: Budget) -> Size {
+  var largest: Size = 0, most = Nat.zero()
+  for at, each in automata {
+    count = each.count(edit budget)
+    if count.compare(most) > 0 {
+      largest = at
+      most = count
+    }
+  }
+
+  largest
+}
+
 // Returns the spellings that are in `kept` and in none of the `removed`.
 pub fn subtract(kept: Automaton, removed: [Automaton], edit budget: Budget) -> Automaton {
   claim if succeeds {
@@ -385,6 +409,14 @@ pub fn subtract(kept: Automaton, removed: [Automaton], edit budget: Budget) -> A
       result.accepts(word)
         == (kept.accepts(word) and every each in removed { not each.accepts(word) })
     }
+  }
+
+  // The largest often has them all, as the bundle of "cafe" has that of "café" if each accent has a
+  // line of its own in the table. Following the rest too could take exponentially longer.
+  if removed.size > 1 {
+    at = find_largest(removed, edit budget)
+    rest = build(Without { kept, removed: removed[at..at + 1] }, edit budget)
+    if rest.states.all(state => not state.is_end) { return rest }
   }
 
   build(Without { kept, removed }, edit budget)

@@ -4,7 +4,7 @@ import ./automaton { Automaton }
 import ./clashes { ShowCount, Verdict }
 import ./index { Index }
 import ./policy { Policy }
-import ./register { Application, Registration }
+import ./register { Application, Registration, Request }
 import ./spelling { Spelling }
 import ./variants
 import ./work { Budget, Exhausted, TooCostly }
@@ -16,8 +16,15 @@ pub fn Ruling.is_allowed(self) -> Bool { self is :judged(_, :allowed(_)) }
 // There's a ruling for each application. `added` is what the register gains.
 pub data Outcome { rulings: List<Ruling>, added: List<Registration>, newly_reserved: Nat }
 
-// The register as it stands partway through the day.
-type Ledger { held: List<Registration>, listed: Set<Registration>, index: Index }
+// The register as it stands partway through the day. `precedents` has allowed applications, by the
+// fingerprints of their bundles.
+type Ledger {
+  held: List<Registration>,
+  listed: Set<Registration>,
+  index: Index,
+  precedents: Map<u64, Registration> = Map(),
+  newly_reserved: Nat = Nat.zero(),
+}
 
 fn Ledger.new(policy: Policy, registered: [Registration]) -> Ledger {
   from registered
@@ -25,16 +32,28 @@ fn Ledger.new(policy: Policy, registered: [Registration]) -> Ledger {
   Ledger { held: registered, listed: Set.of(registered), index: Index(policy.table, registered) }
 }
 
-fn Ledger.add(edit self, registration: Registration) {
+// `gain` is the number of its spellings that no name in the ledger has.
+fn Ledger.add(edit self, registration: Registration, bundle: Automaton, gain: Nat) {
   from registration
 
+  @newly_reserved = @newly_reserved.add(gain)
+  @precedents[bundle.fingerprint()] = copy registration
   if not @listed.add(registration) { return }
   @held.push(copy registration)
   @index.add(registration)
 }
 
+// True if the owner has been allowed the very same bundle today. Without this, each of an owner's
+// thousands of spellings of a name would find all the others in the index.
+fn Ledger.has_precedent(self, policy: Policy, owner: Str, bundle: Automaton) -> Bool {
+  @precedents.get(bundle.fingerprint()) is some(earlier)
+    and earlier.owner == owner
+    and variants.bundle(policy, earlier.name) == bundle
+}
+
 // Counts the spellings of the name's bundle that none of the others has.
 fn count_new(policy: Policy, name: Spelling, bundle: Automaton, others: [Registration]) -> Nat {
+  if others.any(other => other.name == name) { return Nat.zero() }
   var reserved = List<Automaton>()
   for other in others {
     theirs = variants.bundle(policy, other.name)
@@ -48,19 +67,43 @@ fn count_new(policy: Policy, name: Spelling, bundle: Automaton, others: [Registr
   }
 }
 
-// `gain` is how many spellings the application would newly reserve.
-data Decision { verdict: Verdict, gain: Nat = Nat.zero() }
+// Gives the application its verdict, and adds it if it's allowed.
+fn Ledger.judge(edit self, policy: Policy, application: Registration, show: ShowCount) -> Verdict {
+  from application
 
-fn Ledger.decide(self, policy: Policy, application: Registration, show: ShowCount) -> Decision {
-  if not policy.limits.allows(application.name.size) { return Decision { verdict: :bad_length } }
+  if not policy.limits.allows(application.name.size) { return :bad_length }
   bundle = variants.bundle(policy, application.name)
+  if @has_precedent(policy, application.owner, bundle) {
+    size = variants.bundle_size(policy, application.name)
+    @add(application, bundle, Nat.zero())
+    return :allowed(size)
+  }
+
   near = @index.candidates(bundle, policy.max_steps).map(position => @held[position])
   verdict = clashes.judge(policy, near, application, show)
-  if verdict is not :allowed(_) or @listed.has(application) { return Decision { verdict } }
+  if verdict is not :allowed(_) { return verdict }
 
   // It has no rival, so only its owner's names can have any of its spellings.
   own = near.filter(other => other.owner == application.owner)
-  Decision { verdict, gain: count_new(policy, application.name, bundle, own) }
+  @add(application, bundle, count_new(policy, application.name, bundle, own))
+  verdict
+}
+
+fn Ledger.rule_on(edit self, policy: Policy, request: Request, show: ShowCount) -> Ruling {
+  from request
+
+  match request {
+    :mistaken(message) => :mistaken(message)
+    :valid(application) => {
+      verdict = @judge(policy, application, show) catch cause {
+        // No applicant is refused because a registered name is too costly.
+        if cause is :name(name) and name != application.name { fail cause }
+        return :too_costly(cause)
+      }
+
+      :judged(copy application, verdict)
+    }
+  }
 }
 
 // Fails only if it needs the bundle of a registered name that's too costly.
@@ -70,27 +113,7 @@ pub fn judge_in_order(
   applications: [Application],
   show: ShowCount,
 ) -> Outcome {
-  var ledger = Ledger(policy, registered), rulings = List<Ruling>(), newly_reserved = Nat.zero()
-  for each in applications {
-    match each.request {
-      :mistaken(message) => rulings.push(:mistaken(message))
-      :valid(application) => {
-        decision = ledger.decide(policy, application, show) catch cause {
-          // No applicant is refused because someone else's name is too costly.
-          if cause is :name(name) and name != application.name { fail cause }
-          rulings.push(:too_costly(cause))
-          continue
-        }
-
-        if decision.verdict is :allowed(_) {
-          ledger.add(application)
-          newly_reserved = newly_reserved.add(decision.gain)
-        }
-
-        rulings.push(:judged(application, decision.verdict))
-      }
-    }
-  }
-
-  Outcome { rulings, added: ledger.held[registered.size..], newly_reserved }
+  var ledger = Ledger(policy, registered), rulings = List<Ruling>()
+  for each in applications { rulings.push(ledger.rule_on(policy, each.request, show)) }
+  Outcome { rulings, added: ledger.held[registered.size..], newly_reserved: ledger.newly_reserved }
 }

@@ -62,4 +62,13 @@ test "an application whose new spellings are too costly to count is refused, and
   outcome = outcome_of(Policy { ..rulebook, max_steps: 500_000 }, names, applications)
   expect outcome.rulings[0] == :too_costly(:name("x".repeat(20).char_list()))
   expect outcome.summary() == "{"b".repeat(20)} (Bob): 1"
+
+  // It costs little if any one name has all of its spellings.
+  wider = Policy {
+    ..policy.parse("max-length 20\nx -> a\nx -> b\ny -> a\ny -> b\ny -> x"),
+    max_steps: 500_000,
+  }
+
+  expect outcome_of(wider, "{names}{"y".repeat(20)} Ann", applications).summary()
+    == "{"x".repeat(20)} (Ann): 0"
 }
