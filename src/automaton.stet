@@ -325,7 +325,8 @@ pub fn intersect(left: Automaton, right: Automaton, edit budget: Budget) -> Auto
 // a follower for each of the others that has a path for the same letters.
 type Without { kept: read Automaton, removed: [Automaton] }
 
-data Follower { which: Size, id: Size }
+// These are small, since they take most of the memory of a costly subtraction.
+data Follower { which: u32, id: u32 }
 
 spec fn Without.any_accepts(self, followers: [Follower], word: [Char]) -> Bool {
   any each in followers {
@@ -346,7 +347,7 @@ fn Without.after(self, followers: [Follower], letter: Char, edit budget: Budget)
   for each in followers {
     state = @removed[each.which].states[each.id]
     budget.spend(:scan, state.edges.size)
-    if state.after(letter) is some(id) { next.push(Follower { which: each.which, id }) }
+    if state.after(letter) is some(id) { next.push(Follower { which: each.which, id: u32(id) }) }
   }
 
   budget.spend(:follower, followers.size)
@@ -365,7 +366,7 @@ Without is Walk {
   }
 
   fn start(self) -> (Size, List<Follower>) {
-    (0, List.filled_by(@removed.size, which => Follower { which, id: 0 }))
+    (0, List.filled_by(@removed.size, which => Follower { which: u32(which), id: 0 }))
   }
 
   fn is_end(self, place: (Size, List<Follower>)) -> Bool {

@@ -1,5 +1,6 @@
-// The limit on the work of counting one name's bundle, or of comparing two names. Work is measured
-// in steps and never by the clock, so the same names meet the limit on every run and machine.
+// The limit on the work of counting one name's bundle or its new spellings, or of comparing two
+// names. Work is measured in steps and never by the clock, so the same names meet the limit on
+// every run and machine.
 import ./spelling { Spelling }
 
 pub const max_steps = 5_000_000_000
@@ -11,7 +12,7 @@ pub table Task | steps: Size {
   substitution | 3    // See whether a substitution applies.
   store        | 11   // Keep a copy of one letter, or 64 bits of a count.
   lookup       | 20   // Follow a letter or a substitution through the index.
-  follower     | 40   // Follow a letter in a bundle whose spellings aren't new.
+  follower     | 60   // Follow a letter in a bundle whose spellings aren't new.
   edge         | 100  // Add an edge to an automaton.
   move         | 300  // Follow one way of writing a letter.
   mark         | 500  // See whether a mark keeps a spelling normal.

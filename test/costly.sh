@@ -91,9 +91,22 @@ second=$(repeat z 12)t$(repeat r 12)
 echo "$first Ann" > names
 expect_answer Ann sizes policy names
 expect_refusal "$second and $first are too costly to compare" check policy names "$second" Eve
+echo "$second Eve" > day
+expect_answer "line 1: Refused: $second and $first are too costly to compare" apply policy names day
 echo "$second Bob" >> names
 expect_refusal "$first and $second are too costly to compare" clashes policy names
 
 # A shorter pair takes about a second.
 printf 'zzzzzzzzzsrrrrrrrrr Ann\nzzzzzzzzztrrrrrrrrr Bob\n' > names
 expect_answer 'share 337,742,132,478,515,625 spellings' clashes policy names
+
+# A name that's cheap to count, but whose first 30 letters can leave any subset of its owner's 30
+# names in play. Once it's refused, it doesn't block the next application.
+printf 'max-length 63\nx -> a\nx -> b\n' > policy
+for at in $(seq 0 29); do
+  half=$(repeat x "$at")a$(repeat x $((29 - at)))
+  echo "$half$half Ann"
+done > names
+printf '%s Ann\n%s Bob\n' "$(repeat x 60)" "$(repeat b 60)" > day
+expect_answer "line 1: Refused: $(repeat x 60) is too costly to count" apply policy names day
+grep -q '^line 2: Allowed' out
