@@ -32,6 +32,35 @@ expect_line 'Blocked: baer-199999-straße (applicant) clashes with 1 name.'
 expect_clash impact policy names 'æ = ae'
 expect_line 'New clashes: 400'
 
+# Takes the totals of a launch day. Its 10 seconds are the processor's, so that a busy machine
+# doesn't fail the test.
+expect_day() {
+  (ulimit -t 10 && expect_clash apply policy names day --save saved)
+  expect_line "50,000 applications: $1."
+  expect_line "Newly reserved: $2 spellings."
+}
+
+# One owner takes 10,000 new names in three spellings each, and rivals try for old and new ones.
+awk 'BEGIN {
+  for (i = 200000; i < 210000; i++) {
+    print "bär-" i "-straße Ann\nbaer-" i "-straße Ann\nbaer-" i "-strasse Ann"
+    print "bär-" i "-strasse Bob\nbär-" (i - 100000) "-strasse Bob"
+  }
+}' > day
+expect_day '30,000 allowed, 20,000 blocked, 0 refused' 40,000
+grep Ann day | cat names - | cmp - saved
+
+# Every application is for another spelling of one name, and all but the second are from one owner.
+printf 'max-length 63\ne = é = è = ê = ë\n' > policy
+awk 'BEGIN {
+  split("e é è ê ë", forms)
+  for (i = 0; i < 50000; i++) {
+    for (at = 0; at < 7; at++) printf "t%s", forms[int(i / 5 ^ at) % 5 + 1]
+    print (i == 1 ? " Bob" : " Ann")
+  }
+}' > day
+expect_day '49,999 allowed, 1 blocked, 0 refused' 78,125
+
 # Names of the DNS's full length, which share 5^63 spellings.
 printf 'max-length 63\na = á = à = â = ã\n' > policy
 plain=$(printf '%063d' 0 | tr 0 a)
