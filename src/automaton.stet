@@ -389,6 +389,16 @@ Without is Walk {
   }
 }
 
+fn Automaton.has_no_end(self) -> Bool {
+  claim if result {
+    every word: List<Char> { not @accepts(word) }
+  }
+
+  if @states.any(state => state.is_end) { return false }
+  prove every word: List<Char> { not @accepts(word) } by { accepts_nothing(self, 0, word) }
+  true
+}
+
 // Returns the position of the automaton with the most spellings.
 fn find_largest(automata: [Automaton], edit budget: Budget) -> Size {
   var largest: Size = 0, most = Nat.zero()
@@ -417,7 +427,7 @@ pub fn subtract(kept: Automaton, removed: [Automaton], edit budget: Budget) -> A
   if removed.size > 1 {
     at = find_largest(removed, edit budget)
     rest = build(Without { kept, removed: removed[at..at + 1] }, edit budget)
-    if rest.states.all(state => not state.is_end) { return rest }
+    if rest.has_no_end() { return rest }
   }
 
   build(Without { kept, removed }, edit budget)

@@ -16,6 +16,12 @@ spec fn are_in_order(entries: [Entry], start: Int, end: Int) -> Bool {
   }
 }
 
+fn sort_by_name(edit entries: List<Entry>) {
+  claim are_in_order(entries, 0, entries.size) and is_permutation(entries, old entries)
+
+  entries.sort_by(entry => entry.name)
+}
+
 // Sorted entries act as a trie. Those after the first `settled` were added lately, and are a trie
 // of their own, so that adding one moves few others. `undo` is the table with each substitution
 // turned around.
@@ -52,7 +58,7 @@ pub fn Index.new(table: Table, registrations: [Registration]) -> Index {
     entries.push(Entry { name: registration.name, position })
   }
 
-  entries.sort_by(entry => entry.name)
+  sort_by_name(edit entries)
   turned =
     table.all().map(each => Substitution { original: each.replacement, replacement: each.original })
   Index {
@@ -74,7 +80,7 @@ pub fn Index.add(edit self, registration: Registration, max_unsettled: Size = 40
   @entries.insert(@settled + earlier, Entry { name: registration.name, position: @entries.size })
   @registrations = proof_only(@registrations + [registration])
   if @entries.size - @settled > max_unsettled {
-    @entries.sort_by(entry => entry.name)
+    sort_by_name(edit @entries)
     @settled = @entries.size
   }
 }

@@ -87,3 +87,15 @@ proof fn accepts_as_walked<W: Walk>(
     accepts_as_walked(walk, automaton, places, edge.to, word[1..])
   }
 }
+
+proof fn accepts_nothing(automaton: Automaton, id: Int, word: [Char]) {
+  require every state in automaton.states { not state.is_end }
+  decreases word.size
+  claim not automaton.accepts_from(id, word)
+
+  state = automaton.states.get(id) else return
+  if word.size == 0 { return }
+  prove every edge in state.edges { not automaton.accepts_from(edge.to, word[1..]) } by {
+    accepts_nothing(automaton, edge.to, word[1..])
+  }
+}
