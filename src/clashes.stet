@@ -87,6 +87,34 @@ fn clash_between(
 
 pub type Verdict = allowed(bundle_size: Nat) | bad_length | blocked(List<Clash>)
 
+// True if it's the verdict that the application deserves against these names.
+pub spec fn Verdict.is_right(
+  self,
+  policy: Policy,
+  registrations: [Registration],
+  application: Registration,
+  show: ShowCount,
+) -> Bool {
+  has_valid_length = policy.limits.shortest <= application.name.size <= policy.limits.longest
+  match self {
+    :bad_length => not has_valid_length
+    :allowed(size) => {
+      has_valid_length
+        and is_bundle_size(policy, application.name, size)
+        and every other in registrations { not are_rivals(policy, application, other) }
+    }
+    :blocked(found) => {
+      has_valid_length
+        and found.size > 0
+        and found.map(clash => clash.second)
+          == registrations.filter(other => are_rivals(policy, application, other))
+        and every clash in found {
+          clash.first == application and clash.is_real(policy) and clash.is_exact(policy, show)
+        }
+    }
+  }
+}
+
 // Compares the application with every registered name.
 pub fn judge(
   policy: Policy,
@@ -94,6 +122,7 @@ pub fn judge(
   application: Registration,
   show: ShowCount,
 ) -> Verdict {
+  claim if succeeds { result.is_right(policy, registrations, application, show) }
   claim if succeeds {
     (result is :bad_length)
       == not (policy.limits.shortest <= application.name.size <= policy.limits.longest)

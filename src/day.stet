@@ -1,13 +1,15 @@
 // Judges a day's applications, first come, first served.
 import big { Nat }
 import ./automaton { Automaton }
-import ./clashes { ShowCount, Verdict }
+import ./clashes { ShowCount, Verdict, are_rivals }
 import ./index { Index }
 import ./policy { Policy }
 import ./register { Application, Registration, Request }
 import ./spelling { Spelling }
-import ./variants
+import ./variants { is_valid_variant }
 import ./work { Budget, Exhausted, TooCostly }
+
+part proofs/day
 
 pub type Ruling = judged(Registration, Verdict) | mistaken(message: Text) | too_costly(TooCostly)
 
@@ -16,25 +18,77 @@ pub fn Ruling.is_allowed(self) -> Bool { self is :judged(_, :allowed(_)) }
 // There's a ruling for each application. `added` is what the register gains.
 pub data Outcome { rulings: List<Ruling>, added: List<Registration>, newly_reserved: Nat }
 
+// The register with each allowed application at its end, unless it's there already.
+pub spec fn register_after(registered: [Registration], rulings: [Ruling]) -> [Registration] {
+  last = rulings.last() else return registered
+  last.applied_to(register_after(registered, rulings[..rulings.size - 1]))
+}
+
+spec fn Ruling.applied_to(self, held: [Registration]) -> [Registration] {
+  if self is :judged(application, :allowed(_)) { with_name(held, application) } else { held }
+}
+
+spec fn with_name(held: [Registration], added: Registration) -> [Registration] {
+  if held.has(added) { held } else { held + [added] }
+}
+
+spec fn Ruling.is_right(
+  self,
+  policy: Policy,
+  held: [Registration],
+  request: Request,
+  show: ShowCount,
+) -> Bool {
+  opaque
+
+  match self {
+    :judged(application, verdict) => {
+      request == :valid(application) and verdict.is_right(policy, held, application, show)
+    }
+    :mistaken(message) => request == :mistaken(message)
+    :too_costly(:name(name)) => request is :valid(application) and application.name == name
+    :too_costly(:pair(_, _)) => request is :valid(_)
+  }
+}
+
+spec fn is_bundle(policy: Policy, name: [Char], bundle: Automaton) -> Bool {
+  every word: List<Char> { bundle.accepts(word) == is_valid_variant(policy, name, word) }
+}
+
+spec fn has_no_rival(policy: Policy, application: Registration, held: [Registration]) -> Bool {
+  every other in held { not are_rivals(policy, application, other) }
+}
+
 // The register as it stands partway through the day. `precedents` has allowed applications, by the
 // fingerprints of their bundles.
 type Ledger {
+  policy: read Policy,
   held: List<Registration>,
   listed: Set<Registration>,
   index: Index,
   precedents: Map<u64, Registration> = Map(),
   newly_reserved: Nat = Nat.zero(),
 }
+  claim every each: Registration { @listed.has(each) == @held.has(each) }
+  claim identical(@index.table, @policy.table) and @index.registrations == @held
+  claim every _, each in @precedents { @held.has(each) and has_no_rival(@policy, each, @held) }
 
 fn Ledger.new(policy: Policy, registered: [Registration]) -> Ledger {
-  from registered
+  claim identical(result.policy, policy) and result.held == registered
 
-  Ledger { held: registered, listed: Set.of(registered), index: Index(policy.table, registered) }
+  Ledger {
+    policy,
+    held: registered,
+    listed: Set.of(registered),
+    index: Index(policy.table, registered),
+  }
 }
 
 // `gain` is the number of its spellings that no name in the ledger has.
 fn Ledger.add(edit self, registration: Registration, bundle: Automaton, gain: Nat) {
   from registration
+  proved require has_no_rival(@policy, registration, @held)
+  claim identical(@policy, old @policy) and @held == with_name(old @held, registration)
 
   @newly_reserved = @newly_reserved.add(gain)
   @precedents[bundle.fingerprint()] = copy registration
@@ -45,10 +99,31 @@ fn Ledger.add(edit self, registration: Registration, bundle: Automaton, gain: Na
 
 // True if the owner has been allowed the very same bundle today. Without this, each of an owner's
 // thousands of spellings of a name would find all the others in the index.
-fn Ledger.has_precedent(self, policy: Policy, owner: Str, bundle: Automaton) -> Bool {
+fn Ledger.has_precedent(self, application: Registration, bundle: Automaton) -> Bool {
+  proved require is_bundle(@policy, application.name, bundle)
+  claim if succeeds and result { has_no_rival(@policy, application, @held) }
+
   @precedents.get(bundle.fingerprint()) is some(earlier)
-    and earlier.owner == owner
-    and variants.bundle(policy, earlier.name) == bundle
+    and earlier.owner == application.owner
+    and variants.bundle(@policy, earlier.name) == bundle
+}
+
+// Returns the names that the index can't rule out, in the register's order.
+fn Ledger.near(self, application: Registration, bundle: Automaton) -> List<Registration> {
+  proved require is_bundle(@policy, application.name, bundle)
+  claim result.filter(other => are_rivals(@policy, application, other))
+    == @held.filter(other => are_rivals(@policy, application, other))
+  claim every other in result { @held.has(other) }
+  claim every other in @held {
+    if any word: List<Char> { clashes.is_shared(@policy, application, other, word) } {
+      result.has(other)
+    }
+  }
+
+  positions = @index.candidates(bundle, @policy.max_steps)
+  near = positions.map(position => @held[position])
+  proof picking_suffices(@held, positions, other => are_rivals(@policy, application, other))
+  near
 }
 
 // Counts the spellings of the name's bundle that none of the others has.
@@ -68,34 +143,45 @@ fn count_new(policy: Policy, name: Spelling, bundle: Automaton, others: [Registr
 }
 
 // Gives the application its verdict, and adds it if it's allowed.
-fn Ledger.judge(edit self, policy: Policy, application: Registration, show: ShowCount) -> Verdict {
+fn Ledger.judge(edit self, application: Registration, show: ShowCount) -> Verdict {
   from application
+  claim identical(@policy, old @policy)
+  claim if succeeds { result.is_right(@policy, old @held, application, show) }
+  claim @held
+    == if succeeds and result is :allowed(_) {
+      with_name(old @held, application)
+    } else {
+      old @held
+    }
 
-  if not policy.limits.allows(application.name.size) { return :bad_length }
-  bundle = variants.bundle(policy, application.name)
-  if @has_precedent(policy, application.owner, bundle) {
-    size = variants.bundle_size(policy, application.name)
+  if not @policy.limits.allows(application.name.size) { return :bad_length }
+  bundle = variants.bundle(@policy, application.name)
+  if @has_precedent(application, bundle) {
+    size = variants.bundle_size(@policy, application.name)
     @add(application, bundle, Nat.zero())
     return :allowed(size)
   }
 
-  near = @index.candidates(bundle, policy.max_steps).map(position => @held[position])
-  verdict = clashes.judge(policy, near, application, show)
+  near = @near(application, bundle)
+  verdict = clashes.judge(@policy, near, application, show)
   if verdict is not :allowed(_) { return verdict }
 
   // It has no rival, so only its owner's names can have any of its spellings.
   own = near.filter(other => other.owner == application.owner)
-  @add(application, bundle, count_new(policy, application.name, bundle, own))
+  @add(application, bundle, count_new(@policy, application.name, bundle, own))
   verdict
 }
 
-fn Ledger.rule_on(edit self, policy: Policy, request: Request, show: ShowCount) -> Ruling {
+fn Ledger.rule_on(edit self, request: Request, show: ShowCount) -> Ruling {
   from request
+  claim identical(@policy, old @policy)
+  claim if succeeds { result.is_right(@policy, old @held, request, show) }
+  claim if succeeds { @held == result.applied_to(old @held) }
 
   match request {
     :mistaken(message) => :mistaken(message)
     :valid(application) => {
-      verdict = @judge(policy, application, show) catch cause {
+      verdict = @judge(application, show) catch cause {
         // No applicant is refused because a registered name is too costly.
         if cause is :name(name) and name != application.name { fail cause }
         return :too_costly(cause)
@@ -113,7 +199,50 @@ pub fn judge_in_order(
   applications: [Application],
   show: ShowCount,
 ) -> Outcome {
+  claim if succeeds { result.rulings.size == applications.size }
+  claim if succeeds {
+    every at, ruling in result.rulings {
+      ruling.is_right(
+        policy,
+        register_after(registered, result.rulings[..at]),
+        applications[at].request,
+        show,
+      )
+    }
+  }
+
+  claim if succeeds {
+    registered + result.added == register_after(registered, result.rulings)
+  }
+
+  // No allowed application shares a valid spelling with another owner's name, old or new.
+  claim if succeeds {
+    every ruling in result.rulings {
+      if ruling is :judged(application, :allowed(_)) {
+        has_no_rival(policy, application, registered) and every another in result.rulings {
+          if another is :judged(other, :allowed(_)) { not are_rivals(policy, application, other) }
+        }
+      }
+    }
+  }
+
   var ledger = Ledger(policy, registered), rulings = List<Ruling>()
-  for each in applications { rulings.push(ledger.rule_on(policy, each.request, show)) }
+  for done, each in applications {
+    invariant identical(ledger.policy, policy) and rulings.size == done
+    invariant ledger.held == register_after(registered, rulings)
+      and registered.is_prefix_of(ledger.held)
+    invariant every at, ruling in rulings {
+      ruling.is_right(
+        policy,
+        register_after(registered, rulings[..at]),
+        applications[at].request,
+        show,
+      )
+    }
+
+    rulings.push(ledger.rule_on(each.request, show))
+  }
+
+  proof allowed_are_no_rivals(policy, registered, rulings)
   Outcome { rulings, added: ledger.held[registered.size..], newly_reserved: ledger.newly_reserved }
 }
