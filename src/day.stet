@@ -3,6 +3,7 @@ import big { Nat }
 import ./automaton { Automaton }
 import ./clashes { ShowCount, Verdict, are_rivals }
 import ./index { Index }
+import ./listing { is_count }
 import ./policy { Policy }
 import ./register { Application, Registration, Request }
 import ./spelling { Spelling }
@@ -59,10 +60,28 @@ spec fn has_no_rival(policy: Policy, application: Registration, held: [Registrat
   every other in held { not are_rivals(policy, application, other) }
 }
 
+spec fn is_reserved(policy: Policy, names: [Registration], word: [Char]) -> Bool {
+  any each in names { is_valid_variant(policy, each.name, word) }
+}
+
+spec fn is_new(policy: Policy, name: [Char], held: [Registration], word: [Char]) -> Bool {
+  is_valid_variant(policy, name, word) and not is_reserved(policy, held, word)
+}
+
+spec fn is_gained(
+  policy: Policy,
+  before: [Registration],
+  after: [Registration],
+  word: [Char],
+) -> Bool {
+  is_reserved(policy, after, word) and not is_reserved(policy, before, word)
+}
+
 // The register as it stands partway through the day. `precedents` has allowed applications, by the
 // fingerprints of their bundles.
 type Ledger {
   policy: read Policy,
+  registered: [Registration],
   held: List<Registration>,
   listed: Set<Registration>,
   index: Index,
@@ -72,12 +91,18 @@ type Ledger {
   claim every each: Registration { @listed.has(each) == @held.has(each) }
   claim identical(@index.table, @policy.table) and @index.registrations == @held
   claim every _, each in @precedents { @held.has(each) and has_no_rival(@policy, each, @held) }
+  claim @registered.is_prefix_of(@held)
+  claim is_count(@newly_reserved.value(), word => is_gained(@policy, @registered, @held, word))
 
 fn Ledger.new(policy: Policy, registered: [Registration]) -> Ledger {
-  claim identical(result.policy, policy) and result.held == registered
+  claim identical(result.policy, policy)
+    and result.registered == registered
+    and result.held == registered
 
+  proof listing.count_none(word => is_gained(policy, registered, registered, word))
   Ledger {
     policy,
+    registered,
     held: registered,
     listed: Set.of(registered),
     index: Index(policy.table, registered),
@@ -88,8 +113,17 @@ fn Ledger.new(policy: Policy, registered: [Registration]) -> Ledger {
 fn Ledger.add(edit self, registration: Registration, bundle: Automaton, gain: Nat) {
   from registration
   proved require has_no_rival(@policy, registration, @held)
-  claim identical(@policy, old @policy) and @held == with_name(old @held, registration)
+  proved require is_count(gain.value(), word => is_new(@policy, registration.name, @held, word))
+  claim identical(@policy, old @policy) and @registered == old @registered
+  claim @held == with_name(old @held, registration)
 
+  proof listing.add_counts(
+    @newly_reserved.value(),
+    word => is_gained(@policy, @registered, @held, word),
+    gain.value(),
+    word => is_new(@policy, registration.name, @held, word),
+    word => is_gained(@policy, @registered, with_name(@held, registration), word),
+  )
   @newly_reserved = @newly_reserved.add(gain)
   @precedents[bundle.fingerprint()] = copy registration
   if not @listed.add(registration) { return }
@@ -102,6 +136,9 @@ fn Ledger.add(edit self, registration: Registration, bundle: Automaton, gain: Na
 fn Ledger.has_precedent(self, application: Registration, bundle: Automaton) -> Bool {
   proved require is_bundle(@policy, application.name, bundle)
   claim if succeeds and result { has_no_rival(@policy, application, @held) }
+  claim if succeeds and result {
+    every word: List<Char> { not is_new(@policy, application.name, @held, word) }
+  }
 
   @precedents.get(bundle.fingerprint()) is some(earlier)
     and earlier.owner == application.owner
@@ -128,16 +165,30 @@ fn Ledger.near(self, application: Registration, bundle: Automaton) -> List<Regis
 
 // Counts the spellings of the name's bundle that none of the others has.
 fn count_new(policy: Policy, name: Spelling, bundle: Automaton, others: [Registration]) -> Nat {
+  proved require is_bundle(policy, name, bundle)
+  claim if succeeds {
+    is_count(result.value(), word => is_new(policy, name, others, word))
+  }
+
+  proof listing.count_none(word => is_new(policy, name, others, word))
   if others.any(other => other.name == name) { return Nat.zero() }
   var reserved = List<Automaton>()
-  for other in others {
+  for at, other in others {
+    invariant reserved.size == at
+      and every i, each in reserved { is_bundle(policy, others[i].name, each) }
+
     theirs = variants.bundle(policy, other.name)
     if theirs == bundle { return Nat.zero() }
     reserved.push(theirs)
   }
 
   var budget = Budget(policy.max_steps)
-  automaton.subtract(bundle, reserved, edit budget).count(edit budget) catch Exhausted(_) {
+  {
+    rest = automaton.subtract(bundle, reserved, edit budget)
+    proof automaton.lists_each_once(rest)
+    prove every word: List<Char> { rest.accepts(word) == is_new(policy, name, others, word) }
+    rest.count(edit budget)
+  } catch Exhausted(_) {
     fail TooCostly.name(name)
   }
 }
@@ -145,7 +196,7 @@ fn count_new(policy: Policy, name: Spelling, bundle: Automaton, others: [Registr
 // Gives the application its verdict, and adds it if it's allowed.
 fn Ledger.judge(edit self, application: Registration, show: ShowCount) -> Verdict {
   from application
-  claim identical(@policy, old @policy)
+  claim identical(@policy, old @policy) and @registered == old @registered
   claim if succeeds { result.is_right(@policy, old @held, application, show) }
   claim @held
     == if succeeds and result is :allowed(_) {
@@ -158,6 +209,7 @@ fn Ledger.judge(edit self, application: Registration, show: ShowCount) -> Verdic
   bundle = variants.bundle(@policy, application.name)
   if @has_precedent(application, bundle) {
     size = variants.bundle_size(@policy, application.name)
+    proof listing.count_none(word => is_new(@policy, application.name, @held, word))
     @add(application, bundle, Nat.zero())
     return :allowed(size)
   }
@@ -168,13 +220,17 @@ fn Ledger.judge(edit self, application: Registration, show: ShowCount) -> Verdic
 
   // It has no rival, so only its owner's names can have any of its spellings.
   own = near.filter(other => other.owner == application.owner)
+  prove every word: List<Char> {
+    is_new(@policy, application.name, own, word) == is_new(@policy, application.name, @held, word)
+  }
+
   @add(application, bundle, count_new(@policy, application.name, bundle, own))
   verdict
 }
 
 fn Ledger.rule_on(edit self, request: Request, show: ShowCount) -> Ruling {
   from request
-  claim identical(@policy, old @policy)
+  claim identical(@policy, old @policy) and @registered == old @registered
   claim if succeeds { result.is_right(@policy, old @held, request, show) }
   claim if succeeds { @held == result.applied_to(old @held) }
 
@@ -226,11 +282,18 @@ pub fn judge_in_order(
     }
   }
 
+  // A newly reserved spelling counts once.
+  claim if succeeds {
+    is_count(
+      result.newly_reserved.value(),
+      word => is_gained(policy, registered, register_after(registered, result.rulings), word),
+    )
+  }
+
   var ledger = Ledger(policy, registered), rulings = List<Ruling>()
   for done, each in applications {
     invariant identical(ledger.policy, policy) and rulings.size == done
-    invariant ledger.held == register_after(registered, rulings)
-      and registered.is_prefix_of(ledger.held)
+    invariant ledger.held == register_after(registered, rulings) and ledger.registered == registered
     invariant every at, ruling in rulings {
       ruling.is_right(
         policy,

@@ -57,3 +57,63 @@ pub proof fn compare_counts(
     }
   }
 }
+
+pub proof fn count_none(is_member: fn([Char]) -> Bool) {
+  claim if every word: List<Char> { not is_member(word) } { is_count(0, is_member) }
+
+  all = Listing { words: [] }
+  prove if every word: List<Char> { not is_member(word) } { lists(all.words, is_member) }
+}
+
+// The counts of two kinds add up if no word is of both.
+pub proof fn add_counts(
+  first: Int,
+  is_first: fn([Char]) -> Bool,
+  second: Int,
+  is_second: fn([Char]) -> Bool,
+  is_either: fn([Char]) -> Bool,
+) {
+  require is_count(first, is_first) and is_count(second, is_second)
+  require every word: List<Char> { not (is_first(word) and is_second(word)) }
+  require every word: List<Char> { is_either(word) == (is_first(word) or is_second(word)) }
+  claim is_count(first + second, is_either)
+
+  prove every left: Listing {
+    every right: Listing {
+      if lists(left.words, is_first) and lists(right.words, is_second) {
+        is_count(left.words.size + right.words.size, is_either)
+      }
+    }
+  } by {
+    all = Listing { words: merged(left.words, right.words) }
+    merging_keeps_order(left.words, right.words)
+    prove lists(all.words, is_either)
+  }
+}
+
+spec fn merged(left: [List<Char>], right: [List<Char>]) -> [List<Char>] {
+  decreases left.size + right.size
+  claim result.size == left.size + right.size
+  claim every word in result { left.has(word) or right.has(word) }
+  claim every word in left + right { result.has(word) }
+
+  if left.size == 0 or right.size == 0 { return left + right }
+  if left[0] < right[0] {
+    [left[0]] + merged(left[1..], right)
+  } else {
+    [right[0]] + merged(left, right[1..])
+  }
+}
+
+proof fn merging_keeps_order(left: [List<Char>], right: [List<Char>]) {
+  require is_ascending(left) and is_ascending(right) and every word in left { not right.has(word) }
+  decreases left.size + right.size
+  claim is_ascending(merged(left, right))
+
+  if left.size == 0 or right.size == 0 { return }
+  if left[0] < right[0] {
+    merging_keeps_order(left[1..], right)
+  } else {
+    merging_keeps_order(left, right[1..])
+  }
+}
