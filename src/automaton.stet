@@ -399,19 +399,7 @@ fn Automaton.has_no_end(self) -> Bool {
   true
 }
 
-// Returns the position of the automaton with the most spellings.
-fn find_largest(automata: [Automaton], edit budget: Budget) -> Size {
-  var largest: Size = 0, most = Nat.zero()
-  for at, each in automata {
-    count = each.count(edit budget)
-    if count.compare(most) > 0 {
-      largest = at
-      most = count
-    }
-  }
-
-  largest
-}
+fn Automaton.edge_count(self) -> Int { @states.sum(state => state.edges.size) }
 
 // Returns the spellings that are in `kept` and in none of the `removed`.
 pub fn subtract(kept: Automaton, removed: [Automaton], edit budget: Budget) -> Automaton {
@@ -424,8 +412,7 @@ pub fn subtract(kept: Automaton, removed: [Automaton], edit budget: Budget) -> A
 
   // The largest often has them all, as the bundle of "cafe" has that of "café" if each accent has a
   // line of its own in the table. Following the rest too could take exponentially longer.
-  if removed.size > 1 {
-    at = find_largest(removed, edit budget)
+  if removed.size > 1 and removed.find_max_by(each => each.edge_count()) is some(at) {
     rest = build(Without { kept, removed: removed[at..at + 1] }, edit budget)
     if rest.has_no_end() { return rest }
   }
