@@ -93,22 +93,19 @@ fn check(policy: Policy, names: [Registration], name: Str, owner: Str, show: Sho
 fn judge_day(
   policy: Policy,
   names: cli.File,
-  applications: [Application],
+  applications: cli.File,
   show: ShowCount,
 ) -> (Answer, Text) {
   text = read_text(names)
-  outcome = day.judge_in_order(policy, parse_names(text, names), applications, show)
+  registered = parse_names(text, names)
+  arrivals = read_applications(applications)
+  outcome = day.judge_in_order(policy, registered, arrivals, show)
   exit_code: u8 = if outcome.rulings.all(ruling => ruling.is_allowed()) { 0 } else { 1 }
-  answer = Answer { output: report.day_summary(policy, applications, outcome), exit_code }
+  answer = Answer { output: report.day_summary(policy, arrivals, outcome), exit_code }
   (answer, register.with_added(text, outcome.added))
 }
 
-fn apply(
-  policy: Policy,
-  names: cli.File,
-  applications: [Application],
-  options: DayOptions,
-) -> Answer {
+fn apply(policy: Policy, names: cli.File, applications: cli.File, options: DayOptions) -> Answer {
   file = options.save else return judge_day(policy, names, applications, options.show).0
 
   // The file may be the register itself, which therefore isn't read until it's this run's turn.
@@ -147,7 +144,7 @@ fn run(command: Command) -> Answer {
       check(read_policy(policy_file), read_names(names), name, owner, detail.show)
     }
     :apply(policy_file, names, applications, options) => {
-      apply(read_policy(policy_file), names, read_applications(applications), options)
+      apply(read_policy(policy_file), names, applications, options)
     }
     :impact(policy_file, names, proposals, detail) => {
       try_adding(read_policy(policy_file), read_names(names), proposals, detail.show)

@@ -321,6 +321,7 @@ test "a day gets no report if a file can't be read whole" with scenarios {
     expect run_command("apply policy names x") == refusal("x:2: lines have to end with LF or CR LF")
     write_file("x", "bonn\n")
     expect run_command("apply policy x day") == refusal("x:1: a name needs an owner")
+    expect run_command("apply policy x missing") == refusal("x:1: a name needs an owner")
   })
 }
 
