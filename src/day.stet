@@ -99,7 +99,6 @@ fn Ledger.new(policy: Policy, registered: [Registration]) -> Ledger {
     and result.registered == registered
     and result.held == registered
 
-  proof listing.count_none(word => is_gained(policy, registered, registered, word))
   Ledger {
     policy,
     registered,
@@ -170,7 +169,6 @@ fn count_new(policy: Policy, name: Spelling, bundle: Automaton, others: [Registr
     is_count(result.value(), word => is_new(policy, name, others, word))
   }
 
-  proof listing.count_none(word => is_new(policy, name, others, word))
   if others.any(other => other.name == name) { return Nat.zero() }
   var reserved = List<Automaton>()
   for at, other in others {
@@ -209,7 +207,6 @@ fn Ledger.judge(edit self, application: Registration, show: ShowCount) -> Verdic
   bundle = variants.bundle(@policy, application.name)
   if @has_precedent(application, bundle) {
     size = variants.bundle_size(@policy, application.name)
-    proof listing.count_none(word => is_new(@policy, application.name, @held, word))
     @add(application, bundle, Nat.zero())
     return :allowed(size)
   }
@@ -294,6 +291,8 @@ pub fn judge_in_order(
   for done, each in applications {
     invariant identical(ledger.policy, policy) and rulings.size == done
     invariant ledger.held == register_after(registered, rulings) and ledger.registered == registered
+
+    // A ruling stays right, since it depends only on those before it.
     invariant every at, ruling in rulings {
       ruling.is_right(
         policy,

@@ -58,13 +58,6 @@ pub proof fn compare_counts(
   }
 }
 
-pub proof fn count_none(is_member: fn([Char]) -> Bool) {
-  claim if every word: List<Char> { not is_member(word) } { is_count(0, is_member) }
-
-  all = Listing { words: [] }
-  prove if every word: List<Char> { not is_member(word) } { lists(all.words, is_member) }
-}
-
 // The counts of two kinds add up if no word is of both.
 pub proof fn add_counts(
   first: Int,
