@@ -91,7 +91,10 @@ passes on other people's applications should write `check -- POLICY NAMES NAME O
 an owner of `-h` would print the help and exit with 0.
 
 With a German table and a million names, the commands take from 2 to 17 seconds on four cores, and
-up to 500 MB.
+up to 500 MB. With a German or French table, `apply` judges 50,000 applications against 200,000 names
+in 2 to 5 seconds on one core, and 170 MB. It's slower if an owner has dozens of names whose bundles
+overlap without being the same. That happens with `e = é` and `e = è` on lines of their own, but not
+with `e = é = è`.
 
 ## The limit on work
 If substitutions overlap heavily, an automaton can grow exponentially with the length of a name. So
@@ -110,6 +113,10 @@ Other names and pairs took up to 6 seconds to meet it. A pair took up to 1.3 GB,
 replacements of many thousands of letters up to 3.6 GB. The limit is for each name and pair, and not
 for a run, so a register with many costly names can take that much for each, one to a core at a time.
 
+`apply` refuses just the application that meets the limit, and goes on. Counting an application's new
+spellings has the same limit, and takes more steps the more of its owner's names it overlaps. Only a
+registered name that's too costly stops the run, and only if its bundle is needed.
+
 ## What's proved
 These hold for every table, limits and names, once they've been read, whenever a run gives an answer.
 Two names are *rivals* if they have different owners and share a valid spelling.
@@ -120,9 +127,17 @@ Two names are *rivals* if they have different owners and share a valid spelling.
   once, in the register's order.
 - `clashes` finds every pair of rivals once, in the register's order, and no other pair. The index
   that picks the pairs to compare is part of that proof.
-- Each clash that `check`, `clashes` or `impact` finds shows at least one spelling. Those shown are
-  the first of the shared ones in order of their code points, with none twice, and are as many as
-  were asked for, or all that there are.
+- Unless it's refused as a mistake or as too costly, each application in `apply` gets the verdict
+  that `check` has to give against the register and the applications allowed before it. No allowed
+  application has a rival, in the register or among the others allowed.
+- "Newly reserved" is the exact number of distinct spellings that an allowed application has and no
+  registered name does.
+- The register gains just the allowed applications that it lacked, once each and in order. The text
+  that's made for `--save` starts with the names file, byte for byte, and adds nothing to its last
+  line but an end.
+- Each clash that any command finds shows at least one spelling. Those shown are the first of the
+  shared ones in order of their code points, with none twice, and are as many as were asked for, or
+  all that there are.
 - `impact` tries out a table with just the current and the added substitutions, and the same limits.
   It finds exactly the bundles that gain a spelling, the pairs that become rivals, and the rivals
   that come to share more, with the right counts before and after. No name loses a spelling.
@@ -142,6 +157,8 @@ compare spellings and owners code point by code point.
 - Reading the files and the command line, and normalizing names and owners.
 - Passing what was read to the proved code, wording the reports, and the exit codes. What each
   command prints is compared with the model too.
+- Writing the saved file: that the added lines read back as the allowed applications, that it's whole
+  after a kill, a power cut or a failing disk, and that two runs at once lose no name.
 - The limit on work: that it stops costly names in time, that it lets through those that take
   about a second, and that a refusal doesn't depend on the register's size. The proofs say nothing
   of when a run is refused, only that an answer is exact if there is one.
