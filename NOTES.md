@@ -60,9 +60,10 @@ None.
   but its owner, until it's removed or the table is changed.
 - `impact` is refused if a name or a pair is too costly under either table.
 - If several names or pairs are too costly, the message gives one, and the same one on every run.
-- `apply` compares an application just with the names that the index can't rule out, so it can give a
-  verdict where `check` meets the limit. A registered name that's too costly stops it only if that's
-  one of those names: another owner's, or the applicant's own once new spellings have to be counted.
+- `apply` refuses the same costly pairs as `check`, even those that share nothing. It needs the bundle
+  of another owner's name only if the index can't rule that out, or the application's automaton is so
+  large that some comparison might meet the limit. It needs those of the applicant's own names that
+  the index can't rule out, to count new spellings. No other costly name in the register stops it.
 - An allowed application that's listed with its owner already reserves nothing new, and a later one
   that it blocks is shown it once.
 - Runs that save to the same file take turns, and each reads NAMES when its turn comes. If another

@@ -92,7 +92,7 @@ an owner of `-h` would print the help and exit with 0.
 
 With a German table and a million names, the commands take from 2 to 17 seconds on four cores, and
 up to 500 MB. With a German or French table, `apply` judges 50,000 applications against 200,000 names
-in 2 to 5 seconds on one core, and 170 MB. It's slower if an owner has dozens of names whose bundles
+in 2 to 5 seconds and under 200 MB. It's slower if an owner has dozens of names whose bundles
 overlap without being the same. That happens with `e = é` and `e = è` on lines of their own, but not
 with `e = é = è`.
 
@@ -160,8 +160,9 @@ compare spellings and owners code point by code point.
 - Writing the saved file: that the added lines read back as the allowed applications, that it's whole
   after a kill, a power cut or a failing disk, and that two runs at once lose no name.
 - The limit on work: that it stops costly names in time, that it lets through those that take
-  about a second, and that a refusal doesn't depend on the register's size. The proofs say nothing
-  of when a run is refused, only that an answer is exact if there is one.
+  about a second, that a refusal doesn't depend on the register's size, and that `apply` refuses the
+  names and pairs that `check` does. The proofs say nothing of when a run or an application is too
+  costly, only that an answer is exact if there is one.
 - That a run ends without a crash, and its speed, including that counting lists no spellings and that
   the index spares most pairs a comparison.
 

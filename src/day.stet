@@ -1,9 +1,11 @@
 // Judges a day's applications, first come, first served.
 import big { Nat }
+import parallel
 import ./automaton { Automaton }
 import ./clashes { ShowCount, Verdict, are_rivals }
 import ./index { Index }
 import ./listing { is_count }
+import ./outline { Outline }
 import ./policy { Policy }
 import ./register { Application, Registration, Request }
 import ./spelling { Spelling }
@@ -85,6 +87,7 @@ type Ledger {
   held: List<Registration>,
   listed: Set<Registration>,
   index: Index,
+  outline: Outline,
   precedents: Map<u64, Registration> = Map(),
   newly_reserved: Nat = Nat.zero(),
 }
@@ -93,6 +96,20 @@ type Ledger {
   claim every _, each in @precedents { @held.has(each) and has_no_rival(@policy, each, @held) }
   claim @registered.is_prefix_of(@held)
   claim is_count(@newly_reserved.value(), word => is_gained(@policy, @registered, @held, word))
+
+// Leaves out a name that's too costly, which stops the day only if an application needs it.
+fn outline_of(policy: Policy, names: [Registration]) -> Outline {
+  parallel.fold(
+    names.size,
+    256,
+    Outline(),
+    (widest, at) => {
+      bundle = variants.bundle(policy, names[at].name) catch TooCostly(_) { return }
+      widest.widen(Outline.of(bundle))
+    },
+    (widest, later) => widest.widen(later),
+  )
+}
 
 fn Ledger.new(policy: Policy, registered: [Registration]) -> Ledger {
   claim identical(result.policy, policy)
@@ -105,6 +122,7 @@ fn Ledger.new(policy: Policy, registered: [Registration]) -> Ledger {
     held: registered,
     listed: Set.of(registered),
     index: Index(policy.table, registered),
+    outline: outline_of(policy, registered),
   }
 }
 
@@ -128,6 +146,7 @@ fn Ledger.add(edit self, registration: Registration, bundle: Automaton, gain: Na
   if not @listed.add(registration) { return }
   @held.push(copy registration)
   @index.add(registration)
+  @outline.widen(Outline.of(bundle))
 }
 
 // True if the owner has been allowed the very same bundle today. Without this, each of an owner's
@@ -205,14 +224,19 @@ fn Ledger.judge(edit self, application: Registration, show: ShowCount) -> Verdic
 
   if not @policy.limits.allows(application.name.size) { return :bad_length }
   bundle = variants.bundle(@policy, application.name)
-  if @has_precedent(application, bundle) {
+
+  // Even a name that it shares nothing with could be too costly to compare. Passing over that one
+  // would allow what `check` refuses, and the two could then stop every run of `clashes`.
+  may_skip_names = Outline.of(bundle).compares_within(@outline, @policy.max_steps)
+  if may_skip_names and @has_precedent(application, bundle) {
     size = variants.bundle_size(@policy, application.name)
     @add(application, bundle, Nat.zero())
     return :allowed(size)
   }
 
   near = @near(application, bundle)
-  verdict = clashes.judge(@policy, near, application, show)
+  compared = if may_skip_names { near[..] } else { @held[..] }
+  verdict = clashes.judge(@policy, compared, application, show)
   if verdict is not :allowed(_) { return verdict }
 
   // It has no rival, so only its owner's names can have any of its spellings.

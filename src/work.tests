@@ -101,11 +101,7 @@ test "an application that's allowed never stops a later search for clashes" (
   expect clashes.among(strict, held.reversed(), 3) == []
 }
 
-test "a day's application gets check's verdict, and is refused only if check would be" (
-  seed: u64,
-  steps: FewSteps,
-) {
-  set_time_limit(120s)
+fn expect_checks_rulings(seed: u64, steps: Size) {
   (rulebook, names) = (crossing_policy(), draw_names(seed))
   strict = limited(rulebook, steps)
   outcome = day.judge_in_order(
@@ -118,9 +114,9 @@ test "a day's application gets check's verdict, and is refused only if check wou
   for at, application in names {
     ruling = outcome.rulings[at]
     if ruling is :too_costly(cause) {
-      other = held.filter(each => cause == :pair(application.name, each.name))
-      expect checks_refusal(strict, other, application) == cause
+      expect checks_refusal(strict, held, application) == cause
     } else {
+      expect checks_refusal(strict, held, application) is none
       expect ruling == Ruling.judged(application, clashes.judge(rulebook, held, application, 3))
     }
 
@@ -129,6 +125,15 @@ test "a day's application gets check's verdict, and is refused only if check wou
 
   expect outcome.added == held
   expect clashes.among(strict, held, 3) == []
+}
+
+test "a day's application gets check's verdict, or check's refusal" (seed: u64, steps: FewSteps) {
+  set_time_limit(120s)
+  expect_checks_rulings(seed, steps)
+}
+
+test "a costly pair is refused even if the index could rule it out" {
+  expect_checks_rulings(6, 1_823_967)
 }
 
 test "a register of any size is answered if its names and pairs are cheap" {
