@@ -1,7 +1,12 @@
 # Notes
 
 ## Open questions
-None.
+- **Should `sizes --total` count a spelling once if several names reserve it?** It does now, so the
+  total can be less than the sum of the last column, which the officer has reported so far. With
+  `ü = ue`, `müller` and `mueller` each show 2, and reserve 2 in all, not 4. The ticket describes
+  adding up the column, but asks how many spellings the registry holds, and none of its cases has
+  names that overlap. Rule 2 decided it. If the sum is wanted, the line shouldn't call it the
+  spellings reserved.
 
 ## Rules that must always hold
 1. A bundle has every valid spelling that the table gives for a name, and no other.
@@ -18,6 +23,7 @@ None.
    registered or allowed in the same run.
 10. A newly reserved spelling counts once.
 11. Saving never loses or alters a registered name.
+12. The total of reserved spellings is never rounded, however large it is.
 
 ## Other rules
 - Substitutions don't chain: what one wrote is never replaced again. With `ä = ae` and `æ = ae`, `æ`
@@ -45,7 +51,8 @@ None.
 - Owners are the same if they're spelled the same, apart from spacing and how accents were typed.
   Case matters. Invisible characters, such as a zero-width space or joiner, are dropped, but one that
   changes the direction of text is a mistake.
-- A name that's listed twice with one owner counts once. With two owners, it clashes like any other.
+- A name that's listed twice with one owner counts once. With two owners, it clashes like any other,
+  and is two of the names in the total, as it's two rows of the table.
 - A registered name outside the length limits is accepted, and holds just its valid variants. An
   application outside them is refused for its length, and isn't checked for clashes.
 - A name that the applicant holds already is judged like any other application.
@@ -54,10 +61,12 @@ None.
   CR or U+2028, is a mistake, even in a comment.
 - A mistake in a file stops the run, and no report is printed. The exception is a mistaken name or
   owner in a file of applications, which refuses just that application.
-- Only the work that a run needs is held to the limit. `sizes` compares no names, `clashes` and
+- Only the work that a run needs is held to the limit. Plain `sizes` compares no names, `clashes` and
   `impact` compare just the pairs that the index can't rule out, and `check` compares the application
   with each name of another owner. So a registered name that's too costly stops `check` for everyone
   but its owner, until it's removed or the table is changed.
+- `sizes --total` also counts the spellings that each name adds to those before it, whoever owns them.
+  If that meets the limit, the name is "too costly to count", though plain `sizes` may still list it.
 - `impact` is refused if a name or a pair is too costly under either table.
 - If several names or pairs are too costly, the message gives one, and the same one on every run.
 - `apply` refuses the same costly pairs as `check`, even those that share nothing. It needs the bundle
