@@ -94,6 +94,11 @@ pub fn names_file(entries: [Entry]) -> Text {
   entries.map(entry => "{entry.name} {entry.owner}\n").join("")
 }
 
+// Lists the spellings that any of the names reserves.
+pub fn World.reserved(self, entries: [Entry]) -> Set<Text> {
+  Set.of(entries.flat_map(entry => @bundle(entry.name)))
+}
+
 pub data Clash { first: Text, second: Text, spellings: List<Text> }
 
 fn clash_of(first: Entry, ours: [Text], second: Entry, theirs: Set<Text>) -> Clash? {

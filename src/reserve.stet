@@ -1,6 +1,8 @@
 // Counts the spellings that names reserve between them, each once.
 import big { Nat }
+import parallel
 import ./automaton { Automaton }
+import ./index { Index }
 import ./listing { is_count }
 import ./policy { Policy }
 import ./register { Registration }
@@ -47,4 +49,21 @@ pub fn count_new(policy: Policy, name: Spelling, bundle: Automaton, others: [Reg
   } catch Exhausted(_) {
     fail TooCostly.name(name)
   }
+}
+
+// Counts the spellings that the name at `position` adds to those before it.
+fn count_added(policy: Policy, names: [Registration], index: Index, position: Size) -> Nat {
+  name = names[position].name
+  bundle = variants.bundle(policy, name)
+  earlier = index.candidates(bundle, policy.max_steps).filter(other => other < position)
+  count_new(policy, name, bundle, earlier.map(other => names[other]))
+}
+
+// Counts the spellings that any of the names has, whoever owns it.
+pub fn total(policy: Policy, names: [Registration]) -> Nat {
+  index = Index(policy.table, names)
+  gains = parallel.filled_by(names.size, position => count_added(policy, names, index, position))
+  var sum = Nat.zero()
+  for gain in gains { sum = sum.add(gain) }
+  sum
 }
