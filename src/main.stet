@@ -8,13 +8,14 @@ import ./impact
 import ./policy { Mistake, Policy, Substitution }
 import ./register { Application, Registration }
 import ./report
+import ./reserve
 import ./saving
 import ./work { TooCostly }
 
 // Counts the spellings that a registry must reserve with each domain name, and finds clashes.
 type Command =
   // count the spellings in each name's bundle
-  | sizes(policy: cli.File, names: cli.File)
+  | sizes(policy: cli.File, names: cli.File, SizeOptions)
   // list the spellings that two owners claim
   | clashes(policy: cli.File, names: cli.File, Detail)
   // allow or block an application
@@ -28,6 +29,10 @@ type Proposals = List<Text> where it.size > 0
 
 const usual_show = 3
 
+data SizeOptions {
+  total: Bool,  // end with the number of distinct spellings that all the names reserve
+}
+
 data Detail {
   show: ShowCount = usual_show,  // how many shared spellings to show for each clash
 }
@@ -38,6 +43,7 @@ data DayOptions {
 }
 
 Command is cli.Cli
+SizeOptions is cli.Cli
 Detail is cli.Cli
 DayOptions is cli.Cli { save as "--save FILE" }
 
@@ -70,6 +76,15 @@ fn read_applications(file: cli.File) -> List<Application> {
 }
 
 data Answer { output: Text, exit_code: u8 = 0 }
+
+fn list_sizes(policy: Policy, names: [Registration], options: SizeOptions) -> Answer {
+  var output = report.sizes(policy, names)
+  if options.total {
+    output += report.total(names.size, reserve.total(policy, names))
+  }
+
+  Answer { output }
+}
 
 fn list_clashes(policy: Policy, names: [Registration], show: ShowCount) -> Answer {
   found = clashes.among(policy, names, show)
@@ -134,8 +149,8 @@ fn try_adding(
 
 fn run(command: Command) -> Answer {
   match command {
-    :sizes(policy_file, names) => {
-      Answer { output: report.sizes(read_policy(policy_file), read_names(names)) }
+    :sizes(policy_file, names, options) => {
+      list_sizes(read_policy(policy_file), read_names(names), options)
     }
     :clashes(policy_file, names, detail) => {
       list_clashes(read_policy(policy_file), read_names(names), detail.show)

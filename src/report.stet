@@ -40,6 +40,10 @@ pub fn sizes(policy: Policy, registrations: [Registration]) -> Text {
   unicode.format_table(heading + rows, [:left, :left, :right])
 }
 
+pub fn total(name_count: Size, reserved: Nat) -> Text {
+  "Reserved in all: {spellings(reserved)} for {name_count.with_noun("name", "names")}.\n"
+}
+
 pub fn verdict(policy: Policy, application: Registration, decided: Verdict) -> Text {
   match decided {
     :allowed(size) => "Allowed: {application} would reserve {spellings(size)}.\n"
