@@ -399,7 +399,7 @@ fn Automaton.has_no_end(self) -> Bool {
   true
 }
 
-fn Automaton.edge_count(self) -> Int { @states.sum(state => state.edges.size) }
+pub fn Automaton.edge_count(self) -> Int { @states.sum(state => state.edges.size) }
 
 // Returns the spellings that are in `kept` and in none of the `removed`.
 pub fn subtract(kept: Automaton, removed: [Automaton], edit budget: Budget) -> Automaton {

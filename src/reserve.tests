@@ -18,6 +18,12 @@ test "bundles that overlap in part give the same total in any order" {
     == "4"
 }
 
+test "a name is left out only if another has all of its spellings" {
+  rulebook = policy.parse("max-length 20\ne = é\ne = è")
+  names = register.parse("téte Ann\ntete Bob\ntete Cy\nthé Ann\nthè Ann")
+  expect thin_out(rulebook, names).map(each => "{each}") == ["tete (Bob)", "thé (Ann)", "thè (Ann)"]
+}
+
 test "names that share only a spelling outside the limits both count in full" {
   expect total_of("max-length 3\nä -> ae\næ -> ae", "bär Ann\nbær Bob") == "2"
 }
@@ -29,14 +35,24 @@ test "huge bundles that overlap are counted exactly" {
   expect total_of("max-length 63\ne = é\ne = è\ne = ê", names) == "27670116110564327422"
 }
 
+// Ten names of 20 letters, with "a" in two places ten letters apart. If the filler may be "a" or
+// "b", the first ten letters of a spelling can leave any subset of them in play.
+fn entangled(filler: Str) -> Text {
+  halves = List.filled_by(10, at => "{filler.repeat(at)}a{filler.repeat(9 - at)}")
+  halves.map(half => "{half}{half} Ann\n").join("")
+}
+
 test "a name whose new spellings are too costly to count stops the total" {
-  // The first ten letters of a spelling can leave any subset of these names in play.
-  earlier =
-    List.filled_by(10, at => "{"{"x".repeat(at)}a{"x".repeat(9 - at)}".repeat(2)} Ann\n").join("")
-  names = register.parse("{earlier}{"x".repeat(20)} Bob")
-  rulebook = policy.parse("max-length 20\nx -> a\nx -> b")
-  expect total(rulebook, names).to_u64() == u64(3.pow(20))
-  expect total(Policy { ..rulebook, max_steps: 500_000 }, names) fails TooCostly.name(_)
+  rulebook = policy.parse("max-length 20\nx -> a\nx -> b\ny -> a\ny -> b")
+  strict = Policy { ..rulebook, max_steps: 500_000 }
+  names = register.parse("{entangled("y")}{"x".repeat(20)} Bob")
+  with_y = (9.pow(10) - 8.pow(10)) - (4.pow(10) - 3.pow(10))
+  expect total(rulebook, names).to_u64() == u64(3.pow(20) + with_y)
+  expect total(strict, names) fails TooCostly.name(_)
+
+  // It costs little if one name has all the spellings of the others.
+  covered = register.parse("{entangled("x")}{"x".repeat(20)} Bob")
+  expect total(strict, covered).to_u64() == u64(3.pow(20))
 }
 
 test "a register of any size has a total if its names are cheap" {

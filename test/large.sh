@@ -23,6 +23,16 @@ awk 'BEGIN {
 "$PROGRAM" sizes policy names > out
 [ "$(grep -c ' 4$' out)" = 200200 ]
 
+# Takes the names file and the total. The limit is on the processor's time, so that a busy machine
+# doesn't fail the test, and is less than 10 seconds of four cores.
+expect_total() {
+  (ulimit -t 30 && exec "$PROGRAM" sizes policy "$1" --total > out)
+  expect_line "Reserved in all: $2 names."
+}
+
+# A rival adds no spelling, and a latecomer adds two.
+expect_total names '800,400 spellings for 200,400'
+
 expect_clash clashes policy names
 expect_line '200 clashes among 200,400 names.'
 
@@ -60,6 +70,13 @@ awk 'BEGIN {
   }
 }' > day
 expect_day '49,999 allowed, 1 blocked, 0 refused' 78,125
+
+# As a register, those names have one bundle between them. If each accent has a line of its own,
+# their bundles all differ, and the one with no accents has all the others, wherever it's listed.
+expect_total day '78,125 spellings for 50,000'
+printf 'max-length 63\ne = é\ne = è\ne = ê\ne = ë\n' > policy
+sort -r day > names
+expect_total names '78,125 spellings for 50,000'
 
 # Names of the DNS's full length, which share 5^63 spellings.
 printf 'max-length 63\na = á = à = â = ã\n' > policy
