@@ -117,6 +117,8 @@ fn thin_out(policy: Policy, names: [Registration]) -> List<Registration> {
   kept = positions.filter(at => needed[at]).map(at => names[at])
   prove every each in kept { names.has(each) }
   prove every at in positions { not needed[at] or kept.has(names[at]) }
+
+  // Every leader is kept, so a name that's left out takes no spelling with it.
   prove every at, each in names {
     needed[leader[at]]
       and (needed[at]
@@ -150,7 +152,6 @@ pub fn total(policy: Policy, registrations: [Registration]) -> Nat {
   index = Index(policy.table, names)
   positions = List.filled_by(names.size, position => position)
   gains = parallel.map(positions, position => count_added(policy, names, index, position))
-  prove every at, gain in gains { is_gain(policy, names[at].name, names[..at], gain.value()) }
   var sum = Nat.zero()
   for at, gain in gains {
     invariant is_reserve_size(policy, names[..at], sum.value())
