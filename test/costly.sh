@@ -96,6 +96,10 @@ expect_answer "line 1: Refused: $second and $first are too costly to compare" ap
 echo "$second Bob" >> names
 expect_refusal "$first and $second are too costly to compare" clashes policy names
 
+# Their table can be printed, but isn't if its total can't be.
+expect_answer Bob sizes policy names
+expect_refusal "$second is too costly to count" sizes policy names --total
+
 # A shorter pair takes about a second.
 printf 'zzzzzzzzzsrrrrrrrrr Ann\nzzzzzzzzztrrrrrrrrr Bob\n' > names
 expect_answer 'share 337,742,132,478,515,625 spellings' clashes policy names
