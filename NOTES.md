@@ -65,8 +65,8 @@
   `impact` compare just the pairs that the index can't rule out, and `check` compares the application
   with each name of another owner. So a registered name that's too costly stops `check` for everyone
   but its owner, until it's removed or the table is changed.
-- `sizes --total` also counts the spellings that each name adds to those before it, whoever owns them.
-  If that meets the limit, the name is "too costly to count", though plain `sizes` may still list it.
+- `sizes --total` also counts the spellings that each name adds to those that it may overlap, whoever
+  owns them. If that meets the limit, the name is "too costly to count", though plain `sizes` lists it.
 - `impact` is refused if a name or a pair is too costly under either table.
 - If several names or pairs are too costly, the message gives one, and the same one on every run.
 - `apply` refuses the same costly pairs as `check`, even those that share nothing. It needs the bundle

@@ -45,6 +45,18 @@ for it. NOTES.md has the finer points.
     søren                Søren Holm            1
     sören                Sören Brandt          2
 
+With `--total`, one more line gives the number of spellings that the registry holds in reserve. A
+spelling counts once, however many names have it, so the total can be less than the sum of the last
+column. Here that sum is 35, but `müller` and `mueller` have the same two spellings, and so do
+`straße` and `strasse`.
+
+    $ tmp/variants sizes example/policy.txt example/names.txt --total
+    Name                 Owner         Spellings
+    müller               Müller GmbH           2
+    ...
+    sören                Sören Brandt          2
+    Reserved in all: 31 spellings for 9 names.
+
 `clashes` lists the names of different owners that share spellings.
 
     $ tmp/variants clashes example/policy.txt example/names.txt
@@ -96,6 +108,11 @@ in 2 to 5 seconds and under 200 MB. It's slower if an owner has dozens of names 
 overlap without being the same. That happens with `e = é` and `e = è` on lines of their own, but not
 with `e = é = è`.
 
+With a German or French table, `sizes --total` takes 2 to 5 seconds for 200,000 names, and 12 to 27
+seconds and 500 MB for 1,200,000. It's slower if each accent has a line of its own, and a name is
+registered in dozens of accented spellings but not in the plain one. A whole register of those, about
+45 to a name, took 13 seconds for 177,000 names, and 10,000 spellings of one name took a minute.
+
 ## The limit on work
 If substitutions overlap heavily, an automaton can grow exponentially with the length of a name. So
 counting one name's bundle may take at most **5,000,000,000 steps**, and so may comparing two names
@@ -117,12 +134,16 @@ for a run, so a register with many costly names can take that much for each, one
 spellings has the same limit, and takes more steps the more of its owner's names it overlaps. Only a
 registered name that's too costly stops the run, and only if its bundle is needed.
 
+`sizes --total` has the same limit on counting the spellings that each name adds to those that it
+overlaps. So it can stop at a name that plain `sizes` lists, which took up to 7 seconds and 1.7 GB.
+
 ## What's proved
 These hold for every table, limits and names, once they've been read, whenever a run gives an answer.
 Two names are *rivals* if they have different owners and share a valid spelling.
 - A bundle has every valid variant of its name, and nothing else. So nothing outside the length
   limits is counted or shared.
 - Each count, of a bundle or of what two names share, is the exact number of distinct spellings.
+- The total is the exact number of distinct spellings that at least one registered name has.
 - An application within the limits is blocked if and only if it has a rival. `check` finds each rival
   once, in the register's order.
 - `clashes` finds every pair of rivals once, in the register's order, and no other pair. The index
