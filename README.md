@@ -138,7 +138,9 @@ registered name that's too costly stops the run, and only if its bundle is neede
 overlaps. So it can stop at a name that plain `sizes` lists, which took up to 7 seconds and 1.7 GB.
 
 ## What's proved
-These hold for every table, limits and names, once they've been read, whenever a run gives an answer.
+These hold for any table, limits and names, whenever a run gives an answer. That it gives one isn't
+proved: a run may be slow, or refuse a name as too costly.
+
 Two names are *rivals* if they have different owners and share a valid spelling.
 - A bundle has every valid variant of its name, and nothing else. So nothing outside the length
   limits is counted or shared.
@@ -148,22 +150,22 @@ Two names are *rivals* if they have different owners and share a valid spelling.
   once, in the register's order.
 - `clashes` finds every pair of rivals once, in the register's order, and no other pair. The index
   that picks the pairs to compare is part of that proof.
-- Unless it's refused as a mistake or as too costly, each application in `apply` gets the verdict
-  that `check` has to give against the register and the applications allowed before it. No allowed
-  application has a rival, in the register or among the others allowed.
+- `apply` judges each application by the same rule as `check`, against the register and the
+  applications allowed before it, unless it refuses it as a mistake or as too costly.
+- No allowed application has a rival, in the register or among the others allowed.
 - "Newly reserved" is the exact number of distinct spellings that an allowed application has and no
   registered name does.
-- The register gains just the allowed applications that it lacked, once each and in order. The text
-  that's made for `--save` starts with the names file, byte for byte, and adds nothing to its last
-  line but an end.
+- The names that `--save` picks to add are just the allowed applications that the register lacked,
+  once each and in order. The text to be saved starts with the whole names file, unchanged, and
+  anything more starts on a new line. Writing the added lines, and the file, is only tested.
 - Each clash that any command finds shows at least one spelling. Those shown are the first of the
   shared ones in order of their code points, with none twice, and are as many as were asked for, or
   all that there are.
 - `impact` tries out a table with just the current and the added substitutions, and the same limits.
   It finds exactly the bundles that gain a spelling, the pairs that become rivals, and the rivals
   that come to share more, with the right counts before and after. No name loses a spelling.
-- A name that was accepted, and is normalized and within the limits, is in its own bundle. None of
-  its variants has a hyphen at either end, or starts with a mark or `xn--`.
+- A name is in its own bundle, if it's a valid spelling itself. No spelling in a bundle has a hyphen
+  at either end, or starts with a mark or `xn--`.
 
 The proofs start from the table, limits and list of names in memory, and stop at the answer that's
 handed to the report. They take "valid variant" from `is_valid_variant` in src/variants.stet, and
@@ -179,7 +181,8 @@ compare spellings and owners code point by code point.
 - Passing what was read to the proved code, wording the reports, and the exit codes. What each
   command prints is compared with the model too.
 - Writing the saved file: that the added lines read back as the allowed applications, that it's whole
-  after a kill, a power cut or a failing disk, and that two runs at once lose no name.
+  after a kill, a power cut or a failing disk, and that two runs at once lose no name if FILE is
+  their names file. Any other FILE is replaced, so it keeps only the later run's additions.
 - The limit on work: that it stops costly names in time, that it lets through those that take
   about a second, that a refusal doesn't depend on the register's size, and that `apply` refuses the
   names and pairs that `check` does. The proofs say nothing of when a run or an application is too
