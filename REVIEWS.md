@@ -81,3 +81,62 @@ These follow what's written down, or could be wanted, but could hurt a user. I s
   and a `ü` are allowed, though their `xn--` form is over 63 bytes.
 - **The total can be less than the sum of the column.** That's still the open question in NOTES.md.
   SPEC.md's "counts once" supports what the program does.
+
+## 2027-01-07, a second look at the same code
+I looked where the review above didn't, and found no wrong count, wrong verdict, lost name or panic.
+I found one more bug of cost, in `clashes` and `impact`. The two bugs above are still open.
+
+### What I tried
+- Every code point but the line breaks, in a name and in an owner, and 60,000 letters with marks.
+  Whatever was saved read back unchanged. I compared the names with what Python's `idna` makes of
+  them by UTS 46, the mapping that browsers use.
+- Tables for Greek, Arabic, kana, Hindi, Nordic letters and look-alikes such as `rn = m`, with 200,000
+  names and 50,000 applications. I timed `sizes --total`, `clashes`, `apply` and `impact`, but didn't
+  check their counts. Each took under 8 seconds, or from 24 to 55 with a large Greek table.
+- One owner's many spellings under `clashes` and `impact`, and one costly name among ordinary ones.
+- Groups of 1,000 letters, a name of a million letters, 400,000 marks on one letter, the largest
+  `max-length` and `--show`, and a count of over 200 digits, which was the right Fibonacci number.
+- Repeated and empty options, `-`, arguments that aren't UTF-8, UTF-16 and a closed output.
+- 200 saves with a signal at a random moment, one that met a limit on file size, and one that waited
+  for a run with a stalled pipe. The register was always whole.
+
+### Bug
+**`clashes` takes minutes to say that one owner's names don't clash.** The register is unusual, but
+`apply` allows all of it, and test/large.sh gives one like it to `apply` and `sizes --total`. Unlike
+the bugs above, it needs no separate or one-way lines in the table.
+
+    printf 'max-length 63\ne = é = è = ê = ë\n' > policy
+    python3 -c "
+    import itertools as i
+    for s in i.islice(i.product('eéèêë', repeat=7), 50000):
+        print('f%sd%sration-%surop%s%snn%s-d%ss-arts Ann' % s)" > names
+    variants clashes policy names
+
+- Right: `0 clashes among 50,000 names.`, in seconds, since there's no second owner to clash with.
+  `sizes --total` takes 0.5 seconds on this file, and `apply` allows all 50,000 against an empty
+  register in 1.1. README.md gives no warning for `clashes`, `impact` or this kind of table.
+- Seen: that line, after 403 seconds on four cores. The first 5,000 names take 3.4 seconds, and the
+  first 20,000 take 61. On those 20,000, `impact` takes 108 seconds to say that `ü = ue` changes
+  nothing.
+
+### For the owner to decide
+I saw each of these. The first three follow NOTES.md, or it doesn't rule them out.
+- **Two owners can get the very same domain.** Lower case and NFKC merge fewer letters than UTS 46
+  does. Eve is allowed `мᲂсква`, with U+1C82, beside Ann's `москва`, though both are `xn--80adxhks`.
+  So is `αιδω` beside `ᾳδω`. This goes for U+1C80 to U+1C88 and each letter with an iota subscript.
+  Should those be mapped, or refused?
+- **Capitals can change a Greek or Turkish name.** `ΟΔΟΣ` is read as `οδοσ`, and `IŞIK` as `işik`, so
+  they're allowed beside another owner's `οδος` and `ışık`. Browsers read them the same way, but
+  nothing tells the officer that the table needs `σ = ς` or `i = ı`.
+- **A line for Korean letters doesn't apply inside a syllable,** without warning. With `ㅐ = ㅔ`, `게`
+  is allowed beside another owner's `개`.
+- **One allowed name can slow later days over 200 times.** Take README.md's `o = oo = ou = u` and
+  `u = uu = w`, with `max-length 63` and 200,000 plain names. `apply` judges 100 applications, for
+  `our-wonderful-outdoor-woodwork-school-of-south-wolverhampton` with 1 to 100 after it, in 0.7
+  seconds. Once Eve has been allowed `uouuuouoouuuouooououuooouuuuooouooouuuooooooouu`, the same report
+  takes 161. I don't count it as a bug, since applications of under 50 letters weren't slowed.
+- **An owner may be of any length, and `sizes` pads every row to it.** One allowed application with an
+  owner of 5,000 letters takes the table of 200,000 names from 7 MB to 1 GB.
+- **`min=3` and `minimum = 3` are read as substitutions,** without warning, though `min-length=3` is a
+  mistake. `ab` is then allowed, and `mint` is blocked by another owner's `3t`.
+- **Sindhi's `۽` and `۾` are refused in names,** though the rules for international names allow them.
