@@ -470,6 +470,49 @@ test "the register is saved even if nothing is added" with scenarios {
   })
 }
 
+fn lost_lines(file: Str) -> CommandResult {
+  refusal("{file}: nothing was saved, because lines in it would be lost")
+}
+
+test "a save is refused if it would wipe out the register or the policy" with scenarios {
+  (operands, file) = each(("day names", "names"), ("names day", "policy"), ("names day", "day"))
+  with_day(german_policy, "müller Ann\nbonn Cy\n", "mueller Eve\nkiel Dee\n", () => {
+    before = read_file(file)
+    expect run_command("apply policy {operands} --save {file}") == lost_lines(file)
+    expect read_file(file) == before
+  })
+}
+
+test "an earlier copy takes one day's names, twice over, but not another day's" with scenarios {
+  stdout = """
+    2 applications: 1 allowed, 1 blocked, 0 refused.
+    Newly reserved: 1 spelling.
+    line 1: Blocked: mueller (Eve) clashes with 1 name.
+      with müller (Ann) it shares 2 spellings: mueller, müller
+    line 2: Allowed: kiel (Dee) would reserve 1 spelling.
+
+    """
+  with_day(german_policy, "müller Ann\nbonn Cy\n", "mueller Eve\nkiel Dee\n", () => {
+    write_file("copy", "müller Ann\n")
+    write_file("later", "ulm Fay\n")
+    for _ in 0..2 {
+      expect run_command("apply policy names day --save copy")
+        == CommandResult { exit_code: 1, stdout }
+    }
+
+    expect run_command("apply policy names later --save copy") == lost_lines("copy")
+    expect read_file("copy") == "müller Ann\nbonn Cy\nkiel Dee\n"
+  })
+}
+
+test "a save doesn't make the file's last line longer" with scenarios {
+  with_day(german_policy, "müller Anna\n", "ulm Fay\n", () => {
+    write_file("copy", "müller Ann")
+    expect run_command("apply policy names day --save copy") == lost_lines("copy")
+    expect read_file("copy") == "müller Ann"
+  })
+}
+
 test "a run that stops leaves the file as it was" with scenarios {
   set_time_limit(120s)
   with_day(german_policy, "müller Müller GmbH\n", "bär Ann\nköln Bob\rbonn Cy\n", () => {
