@@ -12,6 +12,9 @@ import ./reserve
 import ./saving
 import ./work { TooCostly }
 
+// No file is written in any other way.
+claim never uses files except [files.read, saving.in_turn]
+
 // Counts the spellings that a registry must reserve with each domain name, and finds clashes.
 type Command =
   // count the spellings in each name's bundle

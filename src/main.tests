@@ -513,6 +513,26 @@ test "a save doesn't make the file's last line longer" with scenarios {
   })
 }
 
+// FILE has the start of what would be saved, cut at any byte, and perhaps something else after it.
+test "a save goes ahead just if each of the file's lines stays as it is" with scenarios {
+  set_time_limit(120s)
+  names = "# Ü\r\nbär A\n\nulm Bo"
+  saved = "{names}\nbonn C\n"
+  held = concat([saved.bytes[..each(0..=saved.size)], each("", "\n", "\r", "x")])
+  text = held.utf8_lossy()
+  lines = text.trim_suffix("\r").lines()
+  loses_nothing = saved.bytes.starts_with(held) and saved.lines().first_items(lines.size) == lines
+  with_day(german_policy, names, "bonn C\n", () => {
+    write_file("copy", held)
+    result = run_command("apply policy names day --save copy")
+    if loses_nothing {
+      expect result.exit_code == 0 and read_file("copy") == saved
+    } else {
+      expect result == lost_lines("copy") and scenarios.read_file_bytes("copy") == held
+    }
+  })
+}
+
 test "a run that stops leaves the file as it was" with scenarios {
   set_time_limit(120s)
   with_day(german_policy, "müller Müller GmbH\n", "bär Ann\nköln Bob\rbonn Cy\n", () => {

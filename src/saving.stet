@@ -1,6 +1,17 @@
 // Replaces a file, whole or not at all.
 import io
 
+// True if `after` starts with all of `before`, and anything more starts on a new line.
+spec fn keeps_lines(before: [u8], after: [u8]) -> Bool {
+  end = before.size
+  before.is_prefix_of(after)
+    and if 0 < end < after.size {
+      after[end - 1] == '\n'
+        or after[end] == '\n'
+        or (after[end] == '\r' and after.get(end + 1) == '\n')
+    }
+}
+
 data Change { before: List<u8>?, after: List<u8> }
 
 // A save can fail at its last sync, when the file has been replaced already.
@@ -17,6 +28,9 @@ fn undo(path: Path, change: Change) {
 pub fn in_turn<T: Owned, E>(path: Path, prepare: readonly fn() -> (T, Text) fails E) -> T {
   var prepared: T? = none, change: Change? = none
   io.update(path, before => {
+    // Whichever file this is, none of its lines is removed or changed.
+    claim if succeeds and before is some(held) { keeps_lines(held, result) }
+
     // Another program has changed the file. We can't start again, as an input may have been a pipe.
     if prepared is not none { fail io.error(path, :changed) }
     (value, text) = prepare()
