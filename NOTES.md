@@ -22,7 +22,8 @@
 9. No allowed application shares a valid spelling with another owner's name, whether that was
    registered or allowed in the same run.
 10. A newly reserved spelling counts once.
-11. Saving never loses or alters a registered name.
+11. Saving never loses or alters a registered name. A save never removes or changes a line of the
+    file that it saves to, whichever file that is.
 12. The total of reserved spellings is never rounded, however large it is.
 
 ## Other rules
@@ -81,3 +82,5 @@
 - A save that fails after FILE was replaced is undone. If the disk refuses that too, a second message
   says so.
 - `--save` writes FILE even if no application is allowed.
+- A FILE whose last line has no end may go on with LF or CR LF. A copy of the register that differs
+  only in its line endings, or in a byte-order mark, is refused like any other file.

@@ -84,8 +84,12 @@ spelling once that an allowed application has and no registered name had.
     line 5: Refused: a name needs an owner
 
 It changes no file unless it's given `--save FILE`. FILE then gets the names file as it is, and a line
-for each allowed application that isn't in it yet. FILE may be the names file itself. It's saved whole
-or not at all, before the report is printed, and a run that exits with 2 leaves it as it was.
+for each allowed application that isn't in it yet. It's saved whole or not at all, before the report
+is printed, and a run that exits with 2 leaves it as it was.
+
+A save may only add lines to the end of FILE. So FILE may be the names file itself, an earlier copy
+that the register has only grown from, an empty or new file, or what the same run saved before. With
+any other, the run exits with 2, prints no report, and says that lines in FILE would be lost.
 
 `impact` shows what adding one or more substitutions would do. It changes no file.
 
@@ -98,9 +102,9 @@ or not at all, before the report is printed, and a run that exits with 2 leaves 
 
 A clash shows its first three spellings, or N with `--show N`. The exit code is 1 if `clashes` finds
 one, `check` or `apply` doesn't allow an application, or `impact` finds a new clash. It's 2 if bad
-input or a name that's too costly stops the run, 3 if output was lost, and otherwise 0. A script that
-passes on other people's applications should write `check -- POLICY NAMES NAME OWNER`, or a name or
-an owner of `-h` would print the help and exit with 0.
+input, a refused save or a name that's too costly stops the run, 3 if output was lost, and
+otherwise 0. A script that passes on other people's applications should write
+`check -- POLICY NAMES NAME OWNER`, or a name or an owner of `-h` would print the help and exit with 0.
 
 With a German table and a million names, the commands take from 2 to 17 seconds on four cores, and
 up to 500 MB. With a German or French table, `apply` judges 50,000 applications against 200,000 names
@@ -157,7 +161,8 @@ Two names are *rivals* if they have different owners and share a valid spelling.
   registered name does.
 - The names that `--save` picks to add are just the allowed applications that the register lacked,
   once each and in order. The text to be saved starts with the whole names file, unchanged, and
-  anything more starts on a new line. Writing the added lines, and the file, is only tested.
+  anything more starts on a new line. The same goes for all that FILE held when the run read it.
+  Writing the added lines and the file, and undoing a failed save, are only tested.
 - Each clash that any command finds shows at least one spelling. Those shown are the first of the
   shared ones in order of their code points, with none twice, and are as many as were asked for, or
   all that there are.
@@ -181,8 +186,7 @@ compare spellings and owners code point by code point.
 - Passing what was read to the proved code, wording the reports, and the exit codes. What each
   command prints is compared with the model too.
 - Writing the saved file: that the added lines read back as the allowed applications, that it's whole
-  after a kill, a power cut or a failing disk, and that two runs at once lose no name if FILE is
-  their names file. Any other FILE is replaced, so it keeps only the later run's additions.
+  after a kill, a power cut or a failing disk, and that two runs at once lose no name.
 - The limit on work: that it stops costly names in time, that it lets through those that take
   about a second, that a refusal doesn't depend on the register's size, and that `apply` refuses the
   names and pairs that `check` does. The proofs say nothing of when a run or an application is too

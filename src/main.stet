@@ -9,7 +9,7 @@ import ./policy { Mistake, Policy, Substitution }
 import ./register { Application, Registration }
 import ./report
 import ./reserve
-import ./saving
+import ./saving { WouldLoseLines }
 import ./work { TooCostly }
 
 // No file is written in any other way.
@@ -127,11 +127,14 @@ fn apply(policy: Policy, names: cli.File, applications: cli.File, options: DayOp
   file = options.save else return judge_day(policy, names, applications, options.show).0
 
   // The file may be the register itself, which therefore isn't read until it's this run's turn.
-  saving.in_turn(
-    file.path(),
-    () => judge_day(policy, names, applications, options.show),
-  ) catch io.Error(e) {
-    fail BadInput { message: "{e.unquoted()}" }
+  saving.in_turn(file.path(), () => judge_day(policy, names, applications, options.show)) catch e {
+    message = match e {
+      io.Error(cause) => "{cause.unquoted()}"
+      WouldLoseLines(_) => "{file.text()}: nothing was saved, because lines in it would be lost"
+      else => fail e
+    }
+
+    fail BadInput { message }
   }
 }
 

@@ -464,7 +464,7 @@ test "saving keeps the register as it was typed, and adds each allowed name once
 test "the register is saved even if nothing is added" with scenarios {
   names = "\u{feff}# Names\r\nbär Ann"
   with_day(german_policy, names, "baer Bob\nbär Ann\n", () => {
-    write_file("new", "stale Eve\n")
+    if each(none, some(""), some("\u{feff}# Names")) is some(earlier) { write_file("new", earlier) }
     expect run_command("apply policy names day --save new").exit_code == 1
     expect read_file("new") == names
   })
@@ -586,6 +586,18 @@ test "two runs that save to one register lose no name, and let in no clash" with
       "apply policy names day --save names",
       "apply policy names other --save names",
     )
+  })
+}
+
+test "of two days that are saved to one new file at once, the later is refused" with scenarios {
+  set_time_limit(120s)
+  with_day(german_policy, "bonn Ann\n", "bär Ann\n", () => {
+    write_file("other", "köln Bob\n")
+    first = start_command("apply policy names day --save new")
+    second = start_command("apply policy names other --save new")
+    codes = [first.wait_for_exit(1m), second.wait_for_exit(1m)]
+    expect codes.has(0) and codes.has(2)
+    expect read_file("new") == "bonn Ann\n{if codes[0] == 0 { "bär Ann" } else { "köln Bob" }}\n"
   })
 }
 

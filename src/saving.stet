@@ -1,4 +1,4 @@
-// Replaces a file, whole or not at all.
+// Adds lines to the end of a file, all of them or none.
 import io
 
 // True if `after` starts with all of `before`, and anything more starts on a new line.
@@ -10,6 +10,17 @@ spec fn keeps_lines(before: [u8], after: [u8]) -> Bool {
         or after[end] == '\n'
         or (after[end] == '\r' and after.get(end + 1) == '\n')
     }
+}
+
+// The text to be saved lacks or changes a line that the file has.
+pub type WouldLoseLines {}
+
+fn only_adds_lines(before: [u8], after: [u8]) -> Bool {
+  claim result == keeps_lines(before, after)
+
+  added = after.strip_prefix(before) else return false
+  if before.is_empty() or before.ends_with("\n") { return true }
+  added.is_empty() or added.starts_with("\n") or added.starts_with("\r\n")
 }
 
 data Change { before: List<u8>?, after: List<u8> }
@@ -34,6 +45,7 @@ pub fn in_turn<T: Owned, E>(path: Path, prepare: readonly fn() -> (T, Text) fail
     // Another program has changed the file. We can't start again, as an input may have been a pipe.
     if prepared is not none { fail io.error(path, :changed) }
     (value, text) = prepare()
+    if before is some(held) and not only_adds_lines(held, text) { fail WouldLoseLines {} }
     prepared = value
     change = Change { before, after: copy text.bytes }
     text.into_bytes()
