@@ -398,6 +398,44 @@ test "an application that's too costly to count doesn't hold up the rest" with s
   })
 }
 
+test "an old Cyrillic letter or an iota subscript doesn't make another name" with scenarios {
+  applications =
+    "м\u{1c82}сква Eve\nαιδω Eve\nᾴδω Bob\nα\u{345}\u{301}δω Eve\nοδοσ Eve\nstrasse Eve\n"
+  stdout = """
+    6 applications: 3 allowed, 3 blocked, 0 refused.
+    Newly reserved: 3 spellings.
+    line 1: Blocked: москва (Eve) clashes with 1 name.
+      with москва (Ann) it shares 1 spelling: москва
+    line 2: Blocked: αιδω (Eve) clashes with 1 name.
+      with αιδω (Ann) it shares 1 spelling: αιδω
+    line 3: Allowed: άιδω (Bob) would reserve 1 spelling.
+    line 4: Blocked: άιδω (Eve) clashes with 1 name.
+      with άιδω (Bob) it shares 1 spelling: άιδω
+    line 5: Allowed: οδοσ (Eve) would reserve 1 spelling.
+    line 6: Allowed: strasse (Eve) would reserve 1 spelling.
+
+    """
+  with_day("max-length 63\n", "москва Ann\nᾳδω Ann\nοδος Ann\nstraße Ann\n", applications, () => {
+    expect run_command("apply policy names day") == CommandResult { exit_code: 1, stdout }
+  })
+}
+
+test "an iota subscript is a letter to the table and to the limits" with scenarios {
+  stdout = """
+    Name   Owner  Spellings
+    ωιδη   Ann            2
+    ωιδης  Bob            1
+    тот    Cy             1
+    тот    Dee            1
+    Reserved in all: 4 spellings for 4 names.
+
+    """
+  names = "ῳδη Ann\nωιδη Ann\nῳδης Bob\n\u{1c84}\u{1c82}\u{1c85} Cy\nтот Dee\n"
+  with_register("max-length 4\nῳ = ω\n", names, () => {
+    expect run_command("sizes policy names --total") == CommandResult { stdout }
+  })
+}
+
 test "a day may have one application, or none" with scenarios {
   stdout = """
     1 application: 1 allowed, 0 blocked, 0 refused.
