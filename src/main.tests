@@ -436,6 +436,29 @@ test "an iota subscript is a letter to the table and to the limits" with scenari
   })
 }
 
+test "each command gives the same report however a letter was typed" with scenarios {
+  set_time_limit(120s)
+  (usual, typed) =
+    each(("т", "\u{1c85}"), ("ӧ", "\u{1c82}\u{308}"), ("ἄι", "ᾌ"), ("ῶι", "ω\u{345}\u{342}"))
+  command = each(
+    "sizes policy names --total",
+    "clashes policy names",
+    "check policy names a*b Eve",
+    "apply policy names day",
+    "impact policy names *=y",
+  )
+  with_example(() => {
+    reports = [usual, typed].map(letter => {
+      write_file("policy", "max-length 9\n{letter} -> x\n")
+      write_file("names", "a{letter}b Ann\na{usual}b Ann\na{usual}b Bob\naxb Cy\nayb Dee\n")
+      write_file("day", "a{letter}b Eve\n{usual} Eve\n{letter} Fay\n")
+      run_command(command.replace("*", letter))
+    })
+
+    expect reports[0].stderr == "" and reports[1] == reports[0]
+  })
+}
+
 test "a day may have one application, or none" with scenarios {
   stdout = """
     1 application: 1 allowed, 0 blocked, 0 refused.

@@ -40,3 +40,20 @@ test "a name that's printed reads back the same" (typed: Text) {
   name = parse_name(typed) catch _ { return }
   expect parse_name(Text.from_chars(name)) == name
 }
+
+// Browsers go by Unicode's full case folding, which the program doesn't use.
+fn folded(text: Str) -> Text { unicode.nfkc(unicode.fold_full(unicode.nfkd(text))) }
+
+test "any letter is the same name as what a browser folds it to, with any accents" {
+  set_time_limit(120s)
+  kept_apart = "ßςİ".char_list()
+  for code in 0..0x20000 {
+    char = Char.of(u32(code)) else continue
+    for typed in ["{char}", "α{char}", "{char}\u{308}", "{char}\u{345}\u{301}", "ᾴ{char}"] {
+      name = parse_part(typed) catch _ { continue }
+      if kept_apart.any(letter => letter == char or name.has(letter)) { continue }
+      expect parse_part(folded(typed)) == name
+      expect folded(Text.from_chars(name)) == folded(typed)
+    }
+  }
+}
