@@ -25,6 +25,8 @@
 11. Saving never loses or alters a registered name. A save never removes or changes a line of the
     file that it saves to, whichever file that is.
 12. The total of reserved spellings is never rounded, however large it is.
+13. Names that differ only in the old Cyrillic letters U+1C80 to U+1C88, or in an iota subscript for
+    `ι`, are the same name to every command.
 
 ## Other rules
 - Substitutions don't chain: what one wrote is never replaced again. With `ä = ae` and `æ = ae`, `æ`
@@ -35,6 +37,10 @@
   variant may be counted that the DNS couldn't hold.
 - Names and substitutions are read in lower case and in Unicode's NFKC form. They may have letters,
   digits, marks, hyphens and a few signs such as Catalan's `·`. A dot or the `xn--` form is refused.
+- In names and substitutions, but not owners, U+1C80 to U+1C88 are read as `в д о с т т ъ ѣ ꙋ`. An
+  iota subscript is read as `ι` after its letter and that letter's accents, and counts toward the
+  length. One with no letter before it is a bare accent. `ß` and `ς` are kept, and `İ` is read as `i`.
+- A substitution whose sides are read the same, such as `A = a` or `ᾳ = αι`, is a mistake.
 - A variant that starts with `xn--` isn't valid, whichever substitutions wrote those letters. `xn--`
   later in a spelling is fine, and so is `ab--cd`. The other rules for international names, such as
   those on mixing directions of writing, aren't applied.

@@ -15,6 +15,7 @@ test "any kind of space is spacing" {
 
 test "owners that only look alike are different" {
   expect listed("bar A2\nbar A²") == "bar (A2), bar (A²)"
+  expect listed("bar ᾳ\u{1c82}\nbar αιо") == "bar (ᾳ\u{1c82}), bar (αιо)"
 }
 
 test "a repeated name is kept only if it has another owner" {

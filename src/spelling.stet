@@ -33,6 +33,34 @@ fn is_allowed(letter: Char) -> Bool {
 // True for a combining accent of the Latin, Greek and Cyrillic scripts.
 pub fn is_accent(letter: Char) -> Bool { letter is '\u{300}'..='\u{36f}' }
 
+// Browsers merge these, though lower case and NFKC don't: the iota subscript, and old forms of
+// Cyrillic letters.
+table usual_form(letter: Char) -> Char {
+  '\u{345}'  => 'ι'
+  '\u{1c80}' => 'в'
+  '\u{1c81}' => 'д'
+  '\u{1c82}' => 'о'
+  '\u{1c83}' => 'с'
+  '\u{1c84}' => 'т'
+  '\u{1c85}' => 'т'
+  '\u{1c86}' => 'ъ'
+  '\u{1c87}' => 'ѣ'
+  '\u{1c88}' => 'ꙋ'
+  else       => letter
+}
+
+// Taking a letter apart puts its iota subscript after its accents, wherever that was typed.
+fn in_usual_forms(take letters: List<Char>) -> List<Char> {
+  if not letters.any(
+    letter => letter is '\u{345}' | '\u{1c80}'..='\u{1c88}' | '\u{1f80}'..='\u{1fff}'
+  ) {
+    return letters
+  }
+
+  parts = unicode.nfd(Text.from_chars(letters)).char_list()
+  unicode.nfc(Text.from_chars(parts.map(part => usual_form(part)))).char_list()
+}
+
 // Reads one side of a substitution. Case and the way that an accent was typed make no difference,
 // just as in a browser's address bar.
 pub fn parse_part(text: Str) -> Spelling {
@@ -43,7 +71,7 @@ pub fn parse_part(text: Str) -> Spelling {
   }
 
   if is_accent(first) { fail Problem.leading_mark }
-  letters
+  in_usual_forms(letters)
 }
 
 // How a name starts when it's in the DNS's encoded form.

@@ -19,6 +19,14 @@ test "the letters that registries treat specially are kept" {
   expect parse_name(typed) == typed.char_list()
 }
 
+test "old Cyrillic letters and iota subscripts are read as the usual letters" {
+  old_letters = "\u{1c80}\u{1c81}\u{1c82}\u{1c83}\u{1c84}\u{1c85}\u{1c86}\u{1c87}\u{1c88}"
+  expect parse_name(old_letters) == "вдосттъѣꙋ".char_list()
+  typed = each("ᾴ", "ᾳ\u{301}", "ᾼ\u{301}", "ά\u{345}", "Α\u{345}\u{301}")
+  expect parse_name("İß{typed}ς") == "ißάις".char_list()
+  expect parse_part("\u{345}α") fails :leading_mark
+}
+
 test "what can't be a name is refused" {
   expect parse_name("") fails :empty
   expect parse_name("müller.de") fails :bad_character('.')
