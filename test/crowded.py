@@ -54,3 +54,44 @@ expect_all_allowed(["e = é", "e = è"], [], names, 4_781_062)
 # The bundles are small, but every one has the plain spelling.
 name = "federation-europeenne-des-eleves"
 expect_total(["é -> e", "è -> e"], [f"{name} Ann", *accented(20_000, name)], 39_919)
+
+# Tables of each kind, with what each form of a letter may be written as.
+KINDS = [
+    (["e = é = è"], {"e": "e é è", "é": "e é è", "è": "e é è"}),
+    (["e = é", "e = è"], {"e": "e é è", "é": "e é", "è": "e è"}),
+    (["é -> e", "è -> e"], {"e": "e", "é": "e é", "è": "e è"}),
+    (["e -> é", "e -> è"], {"e": "e é è", "é": "é", "è": "è"}),
+    (["ö -> oe", "ø = oe"], {"oe": "oe ø", "ö": "oe ö", "ø": "oe ø"}),
+]
+
+
+def draw(count, forms, places):
+    rng = random.Random(count)
+    return [rng.choices(list(forms), k=places) for _ in range(count)]
+
+
+def listed(crowd, ending, owner):
+    return [f"{'t'.join(choices)}{ending} {owner}" for choices in crowd]
+
+
+def reserved(crowd, forms):
+    """Counts the crowd's spellings by giving each possible one a bit."""
+    marked = 0
+    for choices in crowd:
+        bundle = 1
+        for place, form in enumerate(choices):
+            shifts = [list(forms).index(each) * len(forms) ** place for each in forms[form].split()]
+            bundle = sum(bundle << shift for shift in shifts)
+        marked |= bundle
+    return bin(marked).count("1")
+
+
+for table, forms in KINDS:
+    many = draw(15_000, forms, 10)
+    expect_total(table, listed(many, "s", "Ann"), reserved(many, forms))
+
+    long = draw(200, forms, 13)
+    names = listed(long, "s", "Ann")
+    expect_total(table, names, reserved(long, forms))
+    gain = reserved(long, forms) - reserved(long[:150], forms)
+    expect_all_allowed(table, names[:150], names[150:], gain)
