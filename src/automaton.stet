@@ -16,6 +16,20 @@ pub spec fn is_deterministic<P>(moves: [Move<P>]) -> Bool {
   }
 }
 
+// Returns the letters that the moves write, in order.
+pub fn letters_of<P>(moves: [Move<P>]) -> List<Char> {
+  claim every j in 0..result.size {
+    every i in 0..j { result[i] < result[j] }
+  }
+
+  claim every move in moves { result.has(move.letter) }
+
+  var letters = moves.map(move => move.letter)
+  letters.sort()
+  letters.dedup()
+  letters
+}
+
 // Describes a set of spellings a letter at a time, so that an automaton can be built for it. A
 // place stands for all that's known after some letters. Spellings that reach equal places share a
 // state, so a place has to fix how many letters came before it.
@@ -418,4 +432,105 @@ pub fn subtract(kept: Automaton, removed: [Automaton], edit budget: Budget) -> A
   }
 
   build(Without { kept, removed }, edit budget)
+}
+
+// Follows two automata for as long as either has a path. A place is a state of each that does.
+type Either { left: read Automaton, right: read Automaton }
+
+fn Automaton.edges_of(self, id: Size?) -> [Move<Size>] {
+  if id is some(at) { @states[at].edges } else { [] }
+}
+
+fn Automaton.after(self, id: Size?, letter: Char) -> Size? { @states[try id].after(letter) }
+
+Either is Walk {
+  Place = (Size?, Size?)
+
+  spec fn spells(self, word: [Char]) -> Bool { @left.accepts(word) or @right.accepts(word) }
+
+  spec fn finishes(self, place: (Size?, Size?), word: [Char]) -> Bool {
+    (place.0 is some(left) and @left.accepts_from(left, word))
+      or (place.1 is some(right) and @right.accepts_from(right, word))
+  }
+
+  fn start(self) -> (Size?, Size?) { (0, 0) }
+
+  fn is_end(self, place: (Size?, Size?)) -> Bool {
+    (place.0 is some(left) and @left.states[left].is_end)
+      or (place.1 is some(right) and @right.states[right].is_end)
+  }
+
+  fn moves(self, place: (Size?, Size?), edit budget: Budget) -> List<Move<(Size?, Size?)>> {
+    edges = @left.edges_of(place.0) + @right.edges_of(place.1)
+    letters = letters_of(edges)
+    budget.spend(:scan, letters.size * edges.size)
+    letters.map(letter => {
+      Move { letter, to: (@left.after(place.0, letter), @right.after(place.1, letter)) }
+    })
+  }
+}
+
+// Returns the number of letters that lead to each state.
+pub fn Automaton.depths(self) -> List<Int> {
+  var depths = List.filled(@states.size, 0)
+  for id, state in @states {
+    for edge in state.edges { depths[edge.to] = depths[id] + 1 }
+  }
+
+  depths
+}
+
+spec fn Automaton.end_alike(self, first: Int, second: Int) -> Bool {
+  every word: List<Char> { @accepts_from(first, word) == @accepts_from(second, word) }
+}
+
+// Returns, for each state, the one that stands in for all that have its depth and its endings.
+fn Automaton.stand_ins(self, edit budget: Budget) -> List<Size> {
+  claim if succeeds { result.size == @states.size }
+  claim if succeeds {
+    every id, stand_in in result { @end_alike(id, stand_in) }
+  }
+
+  budget.spend(:state, @states.size)
+  depths = @depths()
+  var stand_ins: List<Size> = List.filled_by(@states.size, id => id)
+  var seen = Map<(Int, State), Size>()
+  for id, state in reverse @states {
+    edges = state.edges.map(edge => Move { letter: edge.letter, to: stand_ins[edge.to] })
+    stand_ins[id] = seen.get_or_insert((depths[id], State { is_end: state.is_end, edges }), id)
+  }
+
+  stand_ins
+}
+
+// Follows an automaton through just its stand-ins.
+type Merged { all: read Automaton, stand_ins: List<Size> }
+  claim every id, stand_in in @stand_ins { @all.end_alike(id, stand_in) }
+
+Merged is Walk {
+  Place = Size
+
+  spec fn spells(self, word: [Char]) -> Bool { @all.accepts(word) }
+  spec fn finishes(self, place: Size, word: [Char]) -> Bool { @all.accepts_from(place, word) }
+
+  fn start(self) -> Size { 0 }
+  fn is_end(self, place: Size) -> Bool { @all.states[place].is_end }
+
+  fn moves(self, place: Size, edit _budget: Budget) -> List<Move<Size>> {
+    @all.states[place].edges.map(edge => Move { letter: edge.letter, to: @stand_ins[edge.to] })
+  }
+}
+
+// Returns the spellings that are in either. It merges the states that end alike, or a union of many
+// bundles would have a state for each subset of them that some letters leave in play.
+pub fn unite(left: Automaton, right: Automaton, edit budget: Budget) -> Automaton {
+  claim if succeeds {
+    every word: List<Char> {
+      result.accepts(word) == (left.accepts(word) or right.accepts(word))
+    }
+  }
+
+  all = build(Either { left, right }, edit budget)
+  stand_ins = all.stand_ins(edit budget)
+  build(Merged { all, stand_ins }, edit budget)
 }

@@ -98,3 +98,18 @@ test "a subtraction leaves the words that none of the others has" (
   expect first_texts(rest, left.size + 1) == left
   expect count_text(rest) == "{left.size}"
 }
+
+fn union_of(left: [Text], right: [Text]) -> Automaton {
+  var budget = Budget(work.max_steps)
+  unite(automaton_of(left), automaton_of(right), edit budget)
+}
+
+test "a union has the words that are in either, with no state to spare" (
+  left: List<List<Letter>>,
+  right: List<List<Letter>>,
+) {
+  words = Set.of(texts(left + right)).keys().sorted()
+  either = union_of(texts(left), texts(right))
+  expect first_texts(either, words.size + 1) == words
+  expect either.states.size == automaton_of(words).states.size
+}

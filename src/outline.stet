@@ -11,13 +11,11 @@ pub type Outline { levels: List<Level> }
 pub fn Outline.new() -> Outline { Outline { levels: [] } }
 
 pub fn Outline.of(bundle: Automaton) -> Outline {
-  var levels = List<Level>(), depths = List.filled(bundle.states.size, 0)
-  for id, state in bundle.states {
-    depth = depths[id]
+  var levels = List<Level>()
+  for id, depth in bundle.depths() {
     if depth == levels.size { levels.push(Level {}) }
     levels[depth].states += 1
-    levels[depth].edges += state.edges.size
-    for edge in state.edges { depths[edge.to] = depth + 1 }
+    levels[depth].edges += bundle.states[id].edges.size
   }
 
   Outline { levels }

@@ -1,6 +1,6 @@
 // Builds the automaton for a name's bundle: all of its valid variants.
 import big { Nat }
-import ./automaton { Automaton, Move, Walk }
+import ./automaton { Automaton, Move, Walk, letters_of }
 import ./joining
 import ./listing { is_count }
 import ./policy { Policy, Substitution, Table }
@@ -126,20 +126,6 @@ spec fn Prefix.becomes_encoded(self, word: [Char]) -> Bool {
 fn Prefix.is_encoded(self) -> Bool { @looks_encoded and @length == encoded_prefix.size }
 
 type Variants { policy: read Policy, name: [Char] }
-
-// Returns the letters that the moves write, in order.
-fn letters_of(moves: [Move<Cursor>]) -> List<Char> {
-  claim every j in 0..result.size {
-    every i in 0..j { result[i] < result[j] }
-  }
-
-  claim every move in moves { result.has(move.letter) }
-
-  var letters = moves.map(move => move.letter)
-  letters.sort()
-  letters.dedup()
-  letters
-}
 
 // Returns the cursors that writing `letter` leads to, in order.
 fn cursors_after(moves: [Move<Cursor>], letter: Char) -> List<Cursor> {
