@@ -2,13 +2,20 @@
 import big { Nat }
 import parallel
 import ./automaton { Automaton }
+import ./family { Families }
 import ./index { Index }
 import ./listing { is_count }
+import ./pile { Pile }
 import ./policy { Policy }
 import ./register { Registration }
 import ./spelling { Spelling }
 import ./variants { is_valid_variant }
 import ./work { Budget, Exhausted, TooCostly }
+
+// These only affect speed. A pile pays off for a name that overlaps `crowd_size` others.
+const crowd_size = 16
+const large_family = 1000
+const sample_gap = 64
 
 pub spec fn is_bundle(policy: Policy, name: [Char], bundle: Automaton) -> Bool {
   every word: List<Char> { bundle.accepts(word) == is_valid_variant(policy, name, word) }
@@ -59,73 +66,16 @@ pub fn count_new(policy: Policy, name: Spelling, bundle: Automaton, others: [Reg
   }
 }
 
-// Enough of a bundle to guess which other has all of its spellings. `first` has its first spelling,
-// if there is one. That's usually the one with no accents, which a name's other spellings have too.
-data Sketch { first: List<List<Char>>, edges: Int }
-
-fn Sketch.of(policy: Policy, name: Spelling) -> Sketch {
-  bundle = variants.bundle(policy, name)
-  var budget = Budget(policy.max_steps)
-  first = bundle.first(1, edit budget) catch Exhausted(_) { fail TooCostly.name(name) }
-  Sketch { first, edges: bundle.edge_count() }
-}
-
-// Returns, for each name, the position of the largest bundle that has the same first spelling.
-fn leaders(policy: Policy, names: [Registration]) -> List<Size> {
-  claim if succeeds { result.size == names.size }
+// Large bundles often have all the spellings of small ones, so this order keeps a pile small.
+fn largest_first(policy: Policy, names: [Registration]) -> List<Registration> {
   claim if succeeds {
-    every leader in result { leader < names.size and result[leader] == leader }
+    every each: Registration { result.has(each) == names.has(each) }
   }
 
-  sketches = parallel.map(names, each => Sketch.of(policy, each.name))
-  var largest = Map<List<List<Char>>, Size>()
-  for position, sketch in sketches {
-    invariant every first, at in largest { at < position and sketches[at].first == first }
-
-    edit leader = largest.get_or_insert(sketch.first, position)
-    if sketch.edges > sketches[leader].edges { leader = position }
-  }
-
-  sketches.map(sketch => largest.get(sketch.first) else panic("each first spelling has a leader"))
-}
-
-// True if the name at `position` has a spelling that its leader lacks, or is its own leader.
-fn is_needed(policy: Policy, names: [Registration], position: Size, leader: Size) -> Bool {
-  claim if succeeds and not result {
-    leader != position and every word: List<Char> {
-      not is_new(policy, names[position].name, [names[leader]], word)
-    }
-  }
-
-  name = names[position].name
-  leader == position
-    or not count_new(policy, name, variants.bundle(policy, name), [names[leader]]).is_zero()
-}
-
-// Leaves out each name whose leader has all of its spellings. Without this, each of thousands of
-// spellings of one name would find all the others in the index.
-fn thin_out(policy: Policy, names: [Registration]) -> List<Registration> {
-  claim if succeeds {
-    every word: List<Char> {
-      is_reserved(policy, result, word) == is_reserved(policy, names, word)
-    }
-  }
-
-  leader = leaders(policy, names)
-  positions = List.filled_by(names.size, position => position)
-  needed = parallel.map(positions, at => is_needed(policy, names, at, leader[at]))
-  kept = positions.filter(at => needed[at]).map(at => names[at])
-  prove every each in kept { names.has(each) }
-  prove every at in positions { not needed[at] or kept.has(names[at]) }
-
-  // Every leader is kept, so a name that's left out takes no spelling with it.
-  prove every at, each in names {
-    needed[leader[at]]
-      and (needed[at]
-        or every word: List<Char> { not is_new(policy, each.name, [names[leader[at]]], word) })
-  }
-
-  kept
+  edges = parallel.map(names, each => variants.bundle(policy, each.name).edge_count())
+  var positions = List.filled_by(names.size, position => position)
+  positions.sort_by(position => -edges[position])
+  positions.map(position => names[position])
 }
 
 // Counts the spellings that the name at `position` adds to those before it.
@@ -142,13 +92,10 @@ fn count_added(policy: Policy, names: [Registration], index: Index, position: Si
   count_new(policy, name, bundle, earlier.map(other => names[other]))
 }
 
-// Counts the spellings that any of the names has, whoever owns it.
-pub fn total(policy: Policy, registrations: [Registration]) -> Nat {
-  claim if succeeds {
-    is_count(result.value(), word => is_reserved(policy, registrations, word))
-  }
+// Compares each name with each earlier one that it may overlap.
+fn total_by_index(policy: Policy, names: [Registration]) -> Nat {
+  claim if succeeds { is_reserve_size(policy, names, result.value()) }
 
-  names = thin_out(policy, registrations)
   index = Index(policy.table, names)
   positions = List.filled_by(names.size, position => position)
   gains = parallel.map(positions, position => count_added(policy, names, index, position))
@@ -158,6 +105,64 @@ pub fn total(policy: Policy, registrations: [Registration]) -> Nat {
 
     proof add_gain(policy, names, at, sum.value(), gain.value())
     sum = sum.add(gain)
+  }
+
+  sum
+}
+
+// Compares each name with a pile of the earlier ones. Returns none if the pile gives up.
+fn total_by_pile(policy: Policy, names: [Registration]) -> Nat? {
+  claim if succeeds and result is some(sum) { is_reserve_size(policy, names, sum.value()) }
+
+  var sum = Nat.zero(), pile = Pile(policy.max_steps)
+  for at, each in names {
+    invariant is_reserve_size(policy, names[..at], sum.value())
+    invariant every word: List<Char> { pile.has(word) == is_reserved(policy, names[..at], word) }
+
+    bundle = variants.bundle(policy, each.name)
+    gain = try pile.count_missing(bundle)
+    proof add_gain(policy, names, at, sum.value(), gain.value())
+    sum = sum.add(gain)
+    if not gain.is_zero() { pile.add(bundle) }
+  }
+
+  sum
+}
+
+// True for a large family whose names seldom overlap, as under a table that links most letters. The
+// index is much quicker than a pile there. A sample will do, since both give the same total.
+fn is_sparse(policy: Policy, names: [Registration]) -> Bool {
+  if names.size < large_family { return false }
+  index = Index(policy.table, names)
+  var overlaps = 0
+  for at in 0..names.size by sample_gap {
+    overlaps += index.candidates(variants.bundle(policy, names[at].name), policy.max_steps).size
+    if overlaps * sample_gap > names.size * crowd_size { return false }
+  }
+
+  true
+}
+
+fn total_of_family(policy: Policy, members: [Registration]) -> Nat {
+  claim if succeeds { is_reserve_size(policy, members, result.value()) }
+
+  if members is [only] { return variants.bundle_size(policy, only.name) }
+  names = largest_first(policy, members)
+  if is_sparse(policy, names) { return total_by_index(policy, names) }
+  total_by_pile(policy, names) else total_by_index(policy, names)
+}
+
+// Counts the spellings that any of the names has, whoever owns it.
+pub fn total(policy: Policy, registrations: [Registration]) -> Nat {
+  claim if succeeds {
+    is_count(result.value(), word => is_reserved(policy, registrations, word))
+  }
+
+  families = Families(policy.table)
+  groups = registrations.group_by(each => families.of(each.name)).values()
+  var sum = Nat.zero()
+  for count in parallel.map(groups, names => total_of_family(policy, names)) {
+    sum = sum.add(count)
   }
 
   sum
