@@ -45,6 +45,7 @@ expect_line 'New clashes: 400'
 # Takes the totals of a launch day. Its 10 seconds are the processor's, so that a busy machine
 # doesn't fail the test.
 expect_day() {
+  rm -f saved
   (ulimit -t 10 && expect_clash apply policy names day --save saved)
   expect_line "50,000 applications: $1."
   expect_line "Newly reserved: $2 spellings."
