@@ -3,12 +3,13 @@ import big { Nat }
 import parallel
 import ./automaton { Automaton }
 import ./clashes { ShowCount, Verdict, are_rivals }
+import ./family { Families, Family }
 import ./index { Index }
 import ./listing { is_count }
 import ./outline { Outline }
 import ./policy { Policy }
 import ./register { Application, Registration, Request }
-import ./reserve { count_new, is_bundle, is_new, is_reserved }
+import ./reserve { Crowd, count_new, is_bundle, is_new, is_reserved }
 import ./variants
 import ./work { TooCostly }
 
@@ -68,7 +69,7 @@ spec fn is_gained(
 }
 
 // The register as it stands partway through the day. `precedents` has allowed applications, by the
-// fingerprints of their bundles.
+// fingerprints of their bundles. `crowds` is by family and owner.
 type Ledger {
   policy: read Policy,
   registered: [Registration],
@@ -76,12 +77,17 @@ type Ledger {
   listed: Set<Registration>,
   index: Index,
   outline: Outline,
+  families: Families,
+  crowds: Map<(Family, Text), Crowd> = Map(),
   precedents: Map<u64, Registration> = Map(),
   newly_reserved: Nat = Nat.zero(),
 }
   claim every each: Registration { @listed.has(each) == @held.has(each) }
   claim identical(@index.table, @policy.table) and @index.registrations == @held
   claim every _, each in @precedents { @held.has(each) and has_no_rival(@policy, each, @held) }
+  claim every _, crowd in @crowds {
+    identical(crowd.policy, @policy) and every each in crowd.names { @held.has(each) }
+  }
   claim @registered.is_prefix_of(@held)
   claim is_count(@newly_reserved.value(), word => is_gained(@policy, @registered, @held, word))
 
@@ -111,6 +117,7 @@ fn Ledger.new(policy: Policy, registered: [Registration]) -> Ledger {
     listed: Set.of(registered),
     index: Index(policy.table, registered),
     outline: outline_of(policy, registered),
+    families: Families(policy.table),
   }
 }
 
@@ -169,6 +176,40 @@ fn Ledger.near(self, application: Registration, bundle: Automaton) -> List<Regis
   near
 }
 
+// A shortcut for counting the new spellings of an application that overlaps many of its owner's
+// names. Returns none if those are few, or too costly to pile.
+fn Ledger.count_by_crowd(
+  edit self,
+  application: Registration,
+  bundle: Automaton,
+  own: [Registration],
+) -> Nat? {
+  proved require is_bundle(@policy, application.name, bundle)
+  proved require every each in own { @held.has(each) }
+  proved require every word: List<Char> {
+    is_new(@policy, application.name, own, word) == is_new(@policy, application.name, @held, word)
+  }
+
+  claim identical(@policy, old @policy) and @registered == old @registered and @held == old @held
+  claim if result is some(gain) {
+    is_count(gain.value(), word => is_new(@policy, application.name, @held, word))
+  }
+
+  if own.size < reserve.crowd_size { return none }
+  key = (@families.of(application.name), copy application.owner)
+
+  // A pile takes a while to make, so there's none until a count has proved slow without it.
+  if not @crowds.has(key) {
+    {
+      return count_new(@policy, application.name, bundle, own, @policy.max_steps / 1000)
+    } catch TooCostly(_) {}
+  }
+
+  edit crowd = @crowds.get_or_insert(key, Crowd(@policy))
+  crowd.extend(@policy, own) catch TooCostly(_) { return none }
+  crowd.pile.count_missing(bundle)
+}
+
 // Gives the application its verdict, and adds it if it's allowed.
 fn Ledger.judge(edit self, application: Registration, show: ShowCount) -> Verdict {
   from application
@@ -204,7 +245,9 @@ fn Ledger.judge(edit self, application: Registration, show: ShowCount) -> Verdic
     is_new(@policy, application.name, own, word) == is_new(@policy, application.name, @held, word)
   }
 
-  @add(application, bundle, count_new(@policy, application.name, bundle, own))
+  gain = @count_by_crowd(application, bundle, own)
+    else count_new(@policy, application.name, bundle, own, @policy.max_steps)
+  @add(application, bundle, gain)
   verdict
 }
 

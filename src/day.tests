@@ -1,3 +1,6 @@
+import ./model
+import ./samples
+
 fn outcome_of(rulebook: Policy, names: Str, applications: Str) -> Outcome {
   judge_in_order(rulebook, register.parse(names), register.parse_applications(applications), 1)
 }
@@ -71,4 +74,24 @@ test "an application whose new spellings are too costly to count is refused, and
 
   expect outcome_of(wider, "{names}{"y".repeat(20)} Ann", applications).summary()
     == "{"x".repeat(20)} (Ann): 0"
+}
+
+test "an owner's new spellings are the model's, in a crowded register" (small: samples.SmallWorld) {
+  set_time_limit(120s)
+
+  // With these two lines, most names of the same length overlap.
+  var world = small.world()
+  for letter in ["e", "ä"] {
+    world.rules.push(model.Rule { sides: [letter, "a"], is_one_way: true })
+  }
+
+  entries = samples.crowded_register().map(entry => model.Entry { ..entry, owner: "Ann" })
+  (registered, applicants) = (entries[..20], entries[20..])
+
+  // The lower limit has even these small bundles counted by a pile.
+  rulebook = Policy { ..policy.parse(world.policy_file()), max_steps: 2_000_000 }
+  outcome = outcome_of(rulebook, model.names_file(registered), model.names_file(applicants))
+  allowed = applicants.filter(entry => world.allows_length(entry.name))
+  expect outcome.newly_reserved.to_u64()
+    == u64(world.reserved(allowed).difference(world.reserved(registered)).size)
 }

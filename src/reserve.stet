@@ -13,7 +13,7 @@ import ./variants { is_valid_variant }
 import ./work { Budget, Exhausted, TooCostly }
 
 // These only affect speed. A pile pays off for a name that overlaps `crowd_size` others.
-const crowd_size = 16
+pub const crowd_size = 16
 const large_family = 1000
 const sample_gap = 64
 
@@ -38,7 +38,13 @@ spec fn is_gain(policy: Policy, name: [Char], held: [Registration], gain: Int) -
 }
 
 // Counts the spellings of the name's bundle that none of the others has.
-pub fn count_new(policy: Policy, name: Spelling, bundle: Automaton, others: [Registration]) -> Nat {
+pub fn count_new(
+  policy: Policy,
+  name: Spelling,
+  bundle: Automaton,
+  others: [Registration],
+  max_steps: Size,
+) -> Nat {
   proved require is_bundle(policy, name, bundle)
   claim if succeeds {
     is_count(result.value(), word => is_new(policy, name, others, word))
@@ -55,7 +61,7 @@ pub fn count_new(policy: Policy, name: Spelling, bundle: Automaton, others: [Reg
     reserved.push(theirs)
   }
 
-  var budget = Budget(policy.max_steps)
+  var budget = Budget(max_steps)
   {
     rest = automaton.subtract(bundle, reserved, edit budget)
     proof automaton.lists_each_once(rest)
@@ -78,6 +84,36 @@ fn largest_first(policy: Policy, names: [Registration]) -> List<Registration> {
   positions.map(position => names[position])
 }
 
+// A pile that knows whose bundles it has, so that it can be kept from one count to the next.
+pub type Crowd {
+  pub readonly policy: ProofOnly<Policy>,
+  pub readonly names: Set<Registration>,
+  pub readonly pile: Pile,
+}
+  claim every word: List<Char> {
+    @pile.has(word) == any each in @names { is_valid_variant(@policy, each.name, word) }
+  }
+
+pub fn Crowd.new(policy: Policy) -> Crowd {
+  claim identical(result.policy, policy) and result.names.is_empty()
+
+  Crowd { policy: proof_only(policy), names: Set(), pile: Pile(policy.max_steps) }
+}
+
+pub fn Crowd.extend(edit self, policy: Policy, names: [Registration]) {
+  proved require identical(policy, @policy)
+  claim identical(@policy, old @policy)
+  claim every each in @names { (old @names).has(each) or names.has(each) }
+  claim if succeeds {
+    every each in names { @names.has(each) }
+  }
+
+  for each in largest_first(policy, names.filter(each => not @names.has(each))) {
+    @pile.add(variants.bundle(policy, each.name))
+    @names.add(each)
+  }
+}
+
 // Counts the spellings that the name at `position` adds to those before it.
 fn count_added(policy: Policy, names: [Registration], index: Index, position: Size) -> Nat {
   proved require identical(index.table, policy.table) and index.registrations == names
@@ -89,7 +125,7 @@ fn count_added(policy: Policy, names: [Registration], index: Index, position: Si
   name = names[position].name
   bundle = variants.bundle(policy, name)
   earlier = index.candidates(bundle, policy.max_steps).filter(other => other < position)
-  count_new(policy, name, bundle, earlier.map(other => names[other]))
+  count_new(policy, name, bundle, earlier.map(other => names[other]), policy.max_steps)
 }
 
 // Compares each name with each earlier one that it may overlap.
