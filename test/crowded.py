@@ -1,5 +1,6 @@
 #!/usr/bin/env python3
 # Runs the built program, $PROGRAM, on registers in which an owner holds many spellings of one name.
+import itertools
 import os
 import random
 import resource
@@ -41,6 +42,13 @@ def expect_all_allowed(table, names, day, gain):
     expect(run("apply", table, names, "day")[:2], [verdicts, f"Newly reserved: {gain:,} spellings."])
 
 
+def expect_no_clash(table, names):
+    count = len(set(names))
+    expect(run("clashes", table, names), [f"0 clashes among {count:,} names."])
+    unchanged = [f"Bundles that grow: 0 of {count:,}", "New clashes: 0", "Existing clashes that grow: 0"]
+    expect(run("impact", table, names, "ü = ue"), unchanged)
+
+
 def accented(count, name):
     rng = random.Random(1)
     return ["".join(rng.choice("eeéè") if c == "e" else c for c in name) + " Ann" for _ in range(count)]
@@ -54,6 +62,12 @@ expect_all_allowed(["e = é", "e = è"], [], names, 4_781_062)
 # The bundles are small, but every one has the plain spelling.
 name = "federation-europeenne-des-eleves"
 expect_total(["é -> e", "è -> e"], [f"{name} Ann", *accented(20_000, name)], 39_919)
+
+# These all have the same bundle, and there's nobody to clash with.
+choices = itertools.islice(itertools.product("eéèêë", repeat=7), 50_000)
+names = ["f%sd%sration-%surop%s%snn%s-d%ss-arts Ann" % each for each in choices]
+expect_no_clash(["e = é = è = ê = ë"], names)
+expect_no_clash(["e = é = è = ê = ë"], names + [f"federation-{n} Owner {n}" for n in range(5000)])
 
 # Tables of each kind, with what each form of a letter may be written as.
 KINDS = [
