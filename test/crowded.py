@@ -100,6 +100,10 @@ def reserved(crowd, forms):
     return bin(marked).count("1")
 
 
+def overlap(first, second, forms):
+    return all(set(forms[a].split()) & set(forms[b].split()) for a, b in zip(first, second))
+
+
 for table, forms in KINDS:
     many = draw(15_000, forms, 10)
     expect_total(table, listed(many, "s", "Ann"), reserved(many, forms))
@@ -109,3 +113,15 @@ for table, forms in KINDS:
     expect_total(table, names, reserved(long, forms))
     gain = reserved(long, forms) - reserved(long[:150], forms)
     expect_all_allowed(table, names[:150], names[150:], gain)
+
+    # Another owner's crowd differs only in its last letter, and the two are listed in turns.
+    both = zip(listed(many, "s", "Ann"), listed(many, "z", "Bob"))
+    names = [name for pair in both for name in pair]
+    expect_no_clash(table, names)
+
+    # One rival, in the middle of the register, doesn't bring the cost back.
+    rival = many[0]
+    names.insert(len(names) // 2, *listed([rival], "s", "Eve"))
+    count = len({tuple(choices) for choices in many if overlap(choices, rival, forms)})
+    heading = f"{count:,} clashes among {len(set(names)):,} names."
+    expect(run("clashes", table, names, exit_code=1)[0], heading)
