@@ -2,10 +2,10 @@
 import big { Nat }
 import parallel
 import ./automaton { Automaton }
-import ./index { Index }
 import ./listing { Listing, are_first, is_count, lists }
 import ./policy { Policy }
 import ./register { Registration }
+import ./rivals { RivalIndex }
 import ./variants { is_bundle_size, is_valid_variant }
 import ./work { Budget, Exhausted, TooCostly }
 
@@ -215,7 +215,7 @@ pub proof fn pairs_are_the_rivals(
 fn with_later_names(
   policy: Policy,
   registrations: [Registration],
-  names: Index,
+  names: RivalIndex,
   position: Size,
   show: ShowCount,
 ) -> List<Clash> {
@@ -237,7 +237,7 @@ fn with_later_names(
 
   first = registrations[position]
   bundle = variants.bundle(policy, first.name)
-  later = names.candidates(bundle, policy.max_steps).filter(other => other > position)
+  later = names.after(position, bundle, policy.max_steps)
   found =
     later.filter_map(other => clash_between(policy, first, bundle, registrations[other], show))
   prove every other in position + 1..registrations.size {
@@ -281,7 +281,7 @@ pub fn among(policy: Policy, registrations: [Registration], show: ShowCount) -> 
     }
   }
 
-  names = Index(policy.table, registrations)
+  names = RivalIndex(policy.table, registrations)
   positions = List.filled_by(registrations.size, position => position)
   found = parallel.map(positions, position => {
     with_later_names(policy, registrations, names, position, show)

@@ -48,14 +48,24 @@ pub fn Index.new(table: Table, registrations: [Registration]) -> Index {
   from registrations
   claim identical(result.table, table) and result.registrations == registrations
 
+  Index.of_some(table, registrations, List.filled_by(registrations.size, position => position))
+}
+
+// Returns the index of a register that has just the `chosen` names.
+pub fn Index.of_some(table: Table, registrations: [Registration], chosen: [Size]) -> Index {
+  from registrations
+  proved require every at in chosen { at < registrations.size }
+  claim identical(result.table, table)
+  claim result.registrations == chosen.map(at => registrations[at])
+
   var entries = List<Entry>()
-  for position, registration in registrations {
+  for position, at in chosen {
     invariant entries.size == position
     invariant every i, entry in entries {
-      entry.position == i and entry.name == registrations[i].name
+      entry.position == i and entry.name == registrations[chosen[i]].name
     }
 
-    entries.push(Entry { name: registration.name, position })
+    entries.push(Entry { name: registrations[at].name, position })
   }
 
   sort_by_name(edit entries)
@@ -66,7 +76,7 @@ pub fn Index.new(table: Table, registrations: [Registration]) -> Index {
     entries,
     undo: Table.of(turned),
     table: proof_only(table),
-    registrations: proof_only(registrations),
+    registrations: proof_only(chosen.map(at => registrations[at])),
   }
 }
 

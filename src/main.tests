@@ -187,6 +187,23 @@ fn with_register(rules: Str, names: Str, scene: fn()) {
   scenarios.run(main, autostart: false, files: files, scene)
 }
 
+test "one owner's many spellings each clash with another's, in the file's order" with scenarios {
+  stdout = """
+    6 clashes among 6 names.
+      été (Ann) and ète (Eve) share 25 spellings: ete and 24 more
+      été (Ann) and ete (Eve) share 25 spellings: ete and 24 more
+      ete (Ann) and ète (Eve) share 25 spellings: ete and 24 more
+      ete (Ann) and ete (Eve) share 25 spellings: ete and 24 more
+      ète (Eve) and ëtë (Ann) share 25 spellings: ete and 24 more
+      ëtë (Ann) and ete (Eve) share 25 spellings: ete and 24 more
+
+    """
+  names = "été Ann\nete Ann\nlyon Bob\nète Eve\nëtë Ann\nete Eve\n"
+  with_register("max-length 63\ne = é = è = ê = ë\n", names, () => {
+    expect run_command("clashes policy names --show 1") == CommandResult { exit_code: 1, stdout }
+  })
+}
+
 test "the total follows the table, and doesn't widen it" with scenarios {
   stdout = """
     Name    Owner  Spellings
