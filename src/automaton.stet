@@ -496,8 +496,13 @@ fn Automaton.stand_ins(self, edit budget: Budget) -> List<Size> {
   var stand_ins: List<Size> = List.filled_by(@states.size, id => id)
   var seen = Map<(Int, State), Size>()
   for id, state in reverse @states {
+    invariant every each, stand_in in stand_ins { @end_alike(each, stand_in) }
+    invariant every key, each in seen { @acts_as(each, key.1) }
+
     edges = state.edges.map(edge => Move { letter: edge.letter, to: stand_ins[edge.to] })
-    stand_ins[id] = seen.get_or_insert((depths[id], State { is_end: state.is_end, edges }), id)
+    redirected = State { is_end: state.is_end, edges }
+    prove @acts_as(id, redirected)
+    stand_ins[id] = seen.get_or_insert((depths[id], redirected), id)
   }
 
   stand_ins

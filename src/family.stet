@@ -3,7 +3,9 @@
 // Letters are *kin* if a chain of substitutions links them. A variant only ever swaps letters for
 // their kin, so it has the same pattern of kin as its name, and that pattern is the family.
 import ./policy { Substitution, Table }
-import ./variants { rewrites }
+import ./variants { fits, rewrites }
+
+part proofs/family
 
 // A hash of the pattern, and the kin that it ends with. If two patterns have the same hash, their
 // families are taken for one, which only costs time.
@@ -75,6 +77,17 @@ pub fn Families.of(self, name: [Char]) -> Family {
   }
 
   var family = Family {}
-  for letter in name { family = @extend(family, @kin.of(letter)) }
+  for at, letter in name {
+    invariant @after(family, name[at..]) == @of_word(name)
+
+    family = @extend(family, @kin.of(letter))
+  }
+
+  prove every word: List<Char> {
+    if rewrites(@table, name, 0, word) { @of_word(word) == @of_word(name) }
+  } by {
+    rewriting_keeps_family(self, Family {}, name, 0, word)
+  }
+
   family
 }

@@ -12,6 +12,8 @@ import ./spelling { Spelling }
 import ./variants { is_valid_variant }
 import ./work { Budget, Exhausted, TooCostly }
 
+part proofs/reserve
+
 // These only affect speed. A pile pays off for a name that overlaps `crowd_size` others.
 pub const crowd_size = 16
 const large_family = 1000
@@ -108,7 +110,10 @@ pub fn Crowd.extend(edit self, policy: Policy, names: [Registration]) {
     every each in names { @names.has(each) }
   }
 
-  for each in largest_first(policy, names.filter(each => not @names.has(each))) {
+  newcomers = largest_first(policy, names.filter(each => not @names.has(each)))
+  for at, each in newcomers {
+    invariant every other in names { @names.has(other) or newcomers[at..].has(other) }
+
     @pile.add(variants.bundle(policy, each.name))
     @names.add(each)
   }
@@ -188,34 +193,31 @@ fn total_of_family(policy: Policy, members: [Registration]) -> Nat {
   total_by_pile(policy, names) else total_by_index(policy, names)
 }
 
+fn by_family(policy: Policy, names: [Registration]) -> List<List<Registration>> {
+  claim are_apart(policy, result)
+  claim every word: List<Char> {
+    any_reserves(policy, result, word) == is_reserved(policy, names, word)
+  }
+
+  families = Families(policy.table)
+  names.group_by(each => families.of(each.name)).values()
+}
+
 // Counts the spellings that any of the names has, whoever owns it.
 pub fn total(policy: Policy, registrations: [Registration]) -> Nat {
   claim if succeeds {
     is_count(result.value(), word => is_reserved(policy, registrations, word))
   }
 
-  families = Families(policy.table)
-  groups = registrations.group_by(each => families.of(each.name)).values()
+  groups = by_family(policy, registrations)
+  counts = parallel.map(groups, names => total_of_family(policy, names))
   var sum = Nat.zero()
-  for count in parallel.map(groups, names => total_of_family(policy, names)) {
+  for at, count in counts {
+    invariant is_size_of_groups(policy, groups[..at], sum.value())
+
+    proof add_group(policy, groups, at, sum.value(), count.value())
     sum = sum.add(count)
   }
 
   sum
-}
-
-proof fn add_gain(policy: Policy, names: [Registration], at: Int, sum: Int, gain: Int) {
-  require 0 <= at < names.size
-  require is_reserve_size(policy, names[..at], sum)
-  require is_gain(policy, names[at].name, names[..at], gain)
-  claim is_reserve_size(policy, names[..at + 1], sum + gain)
-
-  (name, before, after) = (names[at].name, names[..at], names[..at + 1])
-  listing.add_counts(
-    sum,
-    word => is_reserved(policy, before, word),
-    gain,
-    word => is_new(policy, name, before, word),
-    word => is_reserved(policy, after, word),
-  )
 }

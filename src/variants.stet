@@ -10,7 +10,7 @@ import ./work { Budget, Exhausted, TooCostly }
 part proofs/variants
 
 // True if the substitution may be made at this position in the name.
-spec fn fits(substitution: Substitution, name: [Char], at: Int) -> Bool {
+pub spec fn fits(substitution: Substitution, name: [Char], at: Int) -> Bool {
   Substitution { original, replacement } = substitution
   end = at + original.size
   0 <= at

@@ -99,3 +99,15 @@ proof fn accepts_nothing(automaton: Automaton, id: Int, word: [Char]) {
     accepts_nothing(automaton, edge.to, word[1..])
   }
 }
+
+// True if state `id` has the endings that it would have with the edges of `state`.
+spec fn Automaton.acts_as(self, id: Int, state: State) -> Bool {
+  every word: List<Char> {
+    @accepts_from(id, word)
+      == if word.size == 0 {
+        state.is_end
+      } else {
+        any edge in state.edges { edge.letter == word[0] and @accepts_from(edge.to, word[1..]) }
+      }
+  }
+}

@@ -1,0 +1,53 @@
+// Lemmas about adding up the spellings of names, and of groups of them.
+part of reserve
+
+proof fn add_gain(policy: Policy, names: [Registration], at: Int, sum: Int, gain: Int) {
+  require 0 <= at < names.size
+  require is_reserve_size(policy, names[..at], sum)
+  require is_gain(policy, names[at].name, names[..at], gain)
+  claim is_reserve_size(policy, names[..at + 1], sum + gain)
+
+  (name, before, after) = (names[at].name, names[..at], names[..at + 1])
+  listing.add_counts(
+    sum,
+    word => is_reserved(policy, before, word),
+    gain,
+    word => is_new(policy, name, before, word),
+    word => is_reserved(policy, after, word),
+  )
+}
+
+spec fn any_reserves(policy: Policy, groups: [List<Registration>], word: [Char]) -> Bool {
+  any group in groups { is_reserved(policy, group, word) }
+}
+
+spec fn is_size_of_groups(policy: Policy, groups: [List<Registration>], size: Int) -> Bool {
+  is_count(size, word => any_reserves(policy, groups, word))
+}
+
+// True if no two groups reserve the same spelling.
+spec fn are_apart(policy: Policy, groups: [List<Registration>]) -> Bool {
+  every j in 0..groups.size {
+    every i in 0..j {
+      every word: List<Char> {
+        not (is_reserved(policy, groups[i], word) and is_reserved(policy, groups[j], word))
+      }
+    }
+  }
+}
+
+proof fn add_group(policy: Policy, groups: [List<Registration>], at: Int, sum: Int, count: Int) {
+  require 0 <= at < groups.size and are_apart(policy, groups)
+  require is_size_of_groups(policy, groups[..at], sum)
+  require is_reserve_size(policy, groups[at], count)
+  claim is_size_of_groups(policy, groups[..at + 1], sum + count)
+
+  (group, before, after) = (groups[at], groups[..at], groups[..at + 1])
+  listing.add_counts(
+    sum,
+    word => any_reserves(policy, before, word),
+    count,
+    word => is_reserved(policy, group, word),
+    word => any_reserves(policy, after, word),
+  )
+}
