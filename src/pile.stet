@@ -12,11 +12,11 @@ pub spec fn Pile.has(self, word: [Char]) -> Bool {
   any part in @parts { part.accepts(word) }
 }
 
-// Each try gets a tenth of the limit on work, so that little is lost when it's given up.
+// Each try gets half of the limit on work, since its time is lost if it's given up.
 pub fn Pile.new(limit: Size) -> Pile {
   claim every word: List<Char> { not result.has(word) }
 
-  Pile { max_steps: limit / 10 }
+  Pile { max_steps: limit / 2 }
 }
 
 // Only parts of about the same size are united, so that a large one is seldom built again.
