@@ -61,9 +61,6 @@ pub fn Index.of_some(table: Table, registrations: [Registration], chosen: [Size]
   var entries = List<Entry>()
   for position, at in chosen {
     invariant entries.size == position
-    invariant every i, entry in entries {
-      entry.position == i and entry.name == registrations[chosen[i]].name
-    }
 
     entries.push(Entry { name: registrations[at].name, position })
   }

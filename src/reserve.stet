@@ -142,6 +142,7 @@ fn total_by_index(policy: Policy, names: [Registration]) -> Nat {
   gains = parallel.map(positions, position => count_added(policy, names, index, position))
   var sum = Nat.zero()
   for at, gain in gains {
+    // The sum so far is the total of the names so far.
     invariant is_reserve_size(policy, names[..at], sum.value())
 
     proof add_gain(policy, names, at, sum.value(), gain.value())
@@ -157,6 +158,7 @@ fn total_by_pile(policy: Policy, names: [Registration]) -> Nat? {
 
   var sum = Nat.zero(), pile = Pile(policy.max_steps)
   for at, each in names {
+    // The sum counts the spellings of the names so far, and the pile has just those.
     invariant is_reserve_size(policy, names[..at], sum.value())
     invariant every word: List<Char> { pile.has(word) == is_reserved(policy, names[..at], word) }
 
