@@ -1,12 +1,7 @@
 # Notes
 
 ## Open questions
-- **Should `sizes --total` count a spelling once if several names reserve it?** It does now, so the
-  total can be less than the sum of the last column, which the officer has reported so far. With
-  `ü = ue`, `müller` and `mueller` each show 2, and reserve 2 in all, not 4. The ticket describes
-  adding up the column, but asks how many spellings the registry holds, and none of its cases has
-  names that overlap. Rule 2 decided it. If the sum is wanted, the line shouldn't call it the
-  spellings reserved.
+None.
 
 ## Rules that must always hold
 1. A bundle has every valid spelling that the table gives for a name, and no other.
@@ -24,7 +19,8 @@
 10. A newly reserved spelling counts once.
 11. Saving never loses or alters a registered name. A save never removes or changes a line of the
     file that it saves to, whichever file that is.
-12. The total of reserved spellings is never rounded, however large it is.
+12. The total of reserved spellings is never rounded, however large it is. It counts a spelling
+    once, however many names reserve it.
 13. Names that differ only in the old Cyrillic letters U+1C80 to U+1C88, or in an iota subscript for
     `ι`, are the same name to every command.
 
@@ -69,11 +65,13 @@
 - A mistake in a file stops the run, and no report is printed. The exception is a mistaken name or
   owner in a file of applications, which refuses just that application.
 - Only the work that a run needs is held to the limit. Plain `sizes` compares no names, `clashes` and
-  `impact` compare just the pairs that the index can't rule out, and `check` compares the application
-  with each name of another owner. So a registered name that's too costly stops `check` for everyone
-  but its owner, until it's removed or the table is changed.
+  `impact` compare just the pairs of one family that the index can't rule out, and `check` compares
+  the application with each name of another owner. So a registered name that's too costly stops
+  `check` for everyone but its owner, until it's removed or the table is changed.
 - `sizes --total` also counts the spellings that each name adds to those that it may overlap, whoever
   owns them. If that meets the limit, the name is "too costly to count", though plain `sizes` lists it.
+- The total and `apply` may first try a shortcut, in which each step gets half of the limit. Giving
+  that up refuses nothing: the name is then counted directly, with the whole limit.
 - `impact` is refused if a name or a pair is too costly under either table.
 - If several names or pairs are too costly, the message gives one, and the same one on every run.
 - `apply` refuses the same costly pairs as `check`, even those that share nothing. It needs the bundle

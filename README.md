@@ -24,6 +24,10 @@ of its own is a mistake, here or in an application. A `#` in a longer word, as i
     # A comment
     müller   Müller GmbH
 
+Names and substitutions are read in lower case, however their accents were typed. As in a browser,
+the old Cyrillic letters U+1C80 to U+1C88 are read as the usual ones, and an iota subscript as `ι`,
+so `ᾳδω` is `αιδω`.
+
 A variant replaces any parts of the name that don't overlap, once each. It's valid if it's within
 the length limits, has no hyphen at either end, and starts neither with `xn--` nor with a mark, such
 as a vowel sign. Where Unicode joins letters, a substitution is joined only with one neighbor, so a
@@ -108,14 +112,32 @@ otherwise 0. A script that passes on other people's applications should write
 
 With a German table and a million names, the commands take from 2 to 17 seconds on four cores, and
 up to 500 MB. With a German or French table, `apply` judges 50,000 applications against 200,000 names
-in 2 to 5 seconds and under 200 MB. It's slower if an owner has dozens of names whose bundles
-overlap without being the same. That happens with `e = é` and `e = è` on lines of their own, but not
-with `e = é = è`.
+in 2 to 5 seconds and under 200 MB. `sizes --total` takes about a second for 200,000 names, and 6
+seconds and 560 MB for 1,200,000.
 
-With a German or French table, `sizes --total` takes 2 to 5 seconds for 200,000 names, and 12 to 27
-seconds and 500 MB for 1,200,000. It's slower if each accent has a line of its own, and a name is
-registered in dozens of accented spellings but not in the plain one. A whole register of those, about
-45 to a name, took 13 seconds for 177,000 names, and 10,000 spellings of one name took a minute.
+## Crowded registers
+Names are of one *family* if they differ only in letters that the table links, and only those can
+share a spelling. An owner may hold thousands of names of one family, and that's usually quick. Each
+of these took under a second, with the same four cores:
+- The total of 200 spellings of a name with 14 `e`s, under `e = é` and `e = è`, and `apply` on them.
+- The total of 14,000 spellings of a name with 10 `e`s, under `é -> e` and `è -> e`.
+- `clashes` and `impact` on one owner's 50,000 spellings of a name.
+
+These kinds can still be slow, or meet the limit on work:
+- **Many spellings of a name with very many accentable letters,** if each accent has a line of its own
+  and the plain spelling isn't held. Under `e = é` and `e = è`, the total of 200 spellings took 7
+  seconds with 18 `e`s. With 20 it met the limit, after 80 seconds and 4.5 GB. `apply` is several
+  times slower on these, and meets the limit sooner. Under one-way accents, the total of 2,000
+  spellings with 24 `e`s took 10 seconds.
+- **Thousands of applications that each overlap thousands of their owner's names,** without having the
+  very same bundle. `apply` took 47 seconds for 20,000 applications for the 14,000 spellings above.
+  It's as slow if thousands of different names start alike, each in dozens of spellings.
+- **Two owners who each hold thousands of overlapping names in one family.** The time of `clashes` and
+  `impact` grows with the square of the smaller holding, even if the two don't clash.
+- **A crowd under a table that links nearly all letters,** so that most of the register is one family.
+  The total, `clashes` and `impact` may then go through the crowd pair by pair, and the total may meet
+  the limit.
+- **Long names under substitutions that overlap heavily,** as described next.
 
 ## The limit on work
 If substitutions overlap heavily, an automaton can grow exponentially with the length of a name. So
@@ -139,7 +161,8 @@ spellings has the same limit, and takes more steps the more of its owner's names
 registered name that's too costly stops the run, and only if its bundle is needed.
 
 `sizes --total` has the same limit on counting the spellings that each name adds to those that it
-overlaps. So it can stop at a name that plain `sizes` lists, which took up to 7 seconds and 1.7 GB.
+overlaps. So it can stop at a name that plain `sizes` lists. That took about 5 seconds and 1.7 GB
+for two names, and takes longer for a crowd.
 
 ## What's proved
 These hold for any table, limits and names, whenever a run gives an answer. That it gives one isn't
@@ -152,8 +175,8 @@ Two names are *rivals* if they have different owners and share a valid spelling.
 - The total is the exact number of distinct spellings that at least one registered name has.
 - An application within the limits is blocked if and only if it has a rival. `check` finds each rival
   once, in the register's order.
-- `clashes` finds every pair of rivals once, in the register's order, and no other pair. The index
-  that picks the pairs to compare is part of that proof.
+- `clashes` finds every pair of rivals once, in the register's order, and no other pair. The families
+  and the index that pick the pairs to compare are part of that proof.
 - `apply` judges each application by the same rule as `check`, against the register and the
   applications allowed before it, unless it refuses it as a mistake or as too costly.
 - No allowed application has a rival, in the register or among the others allowed.
@@ -192,7 +215,7 @@ compare spellings and owners code point by code point.
   names and pairs that `check` does. The proofs say nothing of when a run or an application is too
   costly, only that an answer is exact if there is one.
 - That a run ends without a crash, and its speed, including that counting lists no spellings and that
-  the index spares most pairs a comparison.
+  the index spares most pairs a comparison. Crowded registers are timed under five kinds of table.
 
 ## What's checked at run time
 That an automaton has no cycles is checked each time one is built.

@@ -45,7 +45,8 @@ def expect_all_allowed(table, names, day, gain):
 def expect_no_clash(table, names):
     count = len(set(names))
     expect(run("clashes", table, names), [f"0 clashes among {count:,} names."])
-    unchanged = [f"Bundles that grow: 0 of {count:,}", "New clashes: 0", "Existing clashes that grow: 0"]
+    bundles = f"Bundles that grow: 0 of {count:,}"
+    unchanged = [bundles, "New clashes: 0", "Existing clashes that grow: 0"]
     expect(run("impact", table, names, "ü = ue"), unchanged)
 
 
