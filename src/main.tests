@@ -3,11 +3,22 @@ import server/scenarios { CommandResult, read_file, run_command, start_command, 
 import ./model
 import ./samples
 
-const example_policy: [u8] = embed "../example/policy.txt"
-const example_names: [u8] = embed "../example/names.txt"
+// The example's table is German, and its names have from 3 to 20 letters.
+const example_policy: Str = embed "../example/policy.txt"
+const example_names: Str = embed "../example/names.txt"
 
-fn with_example(scene: fn()) {
-  files = [("policy", example_policy), ("names", example_names)]
+// The overlapping substitutions make this name meet the limit on work.
+const overlapping_policy = "max-length 63\no = oo = ou = u\nu = uu = w\n"
+const costly_name = "oouuuououuoooooouuuuuouoououuouuuuuouuooooouoooouououoouuooouou"
+
+// Runs the scene on a machine that has the files "policy", "names" and "day".
+fn with_files(
+  policy: Str = example_policy,
+  names: Str = example_names,
+  day: Str = "",
+  scene: fn(),
+) {
+  files = [("policy", policy.bytes), ("names", names.bytes), ("day", day.bytes)]
   scenarios.run(main, autostart: false, files: files, scene)
 }
 
@@ -29,7 +40,7 @@ test "sizes lists each name's bundle, in the file's order" with scenarios {
     sören                Sören Brandt          2
 
     """
-  with_example(() => {
+  with_files(() => {
     expect run_command("sizes policy names") == CommandResult { stdout: expected }
   })
 }
@@ -40,7 +51,7 @@ test "clashes lists the names of different owners that share spellings" with sce
       müller (Müller GmbH) and mueller (Anna Mueller) share 2 spellings: mueller, müller
 
     """
-  with_example(() => {
+  with_files(() => {
     expect run_command("clashes policy names") == CommandResult { exit_code: 1, stdout: expected }
     write_file("empty", "")
     expect run_command("clashes policy empty")
@@ -54,7 +65,7 @@ test "an application that clashes is blocked, and the spellings are shown" with 
       with größenmaßstäbe (Institut Maß) it shares 16 spellings: groessenmassstaebe and 15 more
 
     """
-  with_example(() => {
+  with_files(() => {
     expect run_command("check policy names Größenmassstaebe Eve --show 1")
       == CommandResult { exit_code: 1, stdout: expected }
     expect run_command("check policy names müller Eve").stdout.lines().size == 3
@@ -62,7 +73,7 @@ test "an application that clashes is blocked, and the spellings are shown" with 
 }
 
 test "an owner's own names don't block an application" with scenarios {
-  with_example(() => {
+  with_files(() => {
     expect run_command("check policy names soeren 'Sören Brandt'")
       == CommandResult { stdout: "Allowed: soeren (Sören Brandt) would reserve 2 spellings.\n" }
     expect run_command("check policy names soeren 'Søren Holm'").exit_code == 1
@@ -70,7 +81,7 @@ test "an owner's own names don't block an application" with scenarios {
 }
 
 test "an invisible character doesn't turn an owner into their own rival" with scenarios {
-  with_example(() => {
+  with_files(() => {
     write_file("x", "bär Ann\u{200b}")
     expect run_command("check policy x baer Ann")
       == CommandResult { stdout: "Allowed: baer (Ann) would reserve 2 spellings.\n" }
@@ -79,7 +90,7 @@ test "an invisible character doesn't turn an owner into their own rival" with sc
 
 test "a comment after an owner is a mistake, and doesn't make another owner" with scenarios {
   message = "an owner can't have # as a word: in a names file, a comment needs a line of its own"
-  with_example(() => {
+  with_files(() => {
     write_file("x", "# Renewed in May\nbär Ann # renewed\n")
     expect run_command("check policy x baer Ann") == refusal("x:2: {message}")
     expect run_command("check policy names mär 'Customer # 12'")
@@ -93,16 +104,14 @@ test "a # that's part of a longer word is part of the owner" with scenarios {
       bär (Customer #12) and baer (Customer #13) share 2 spellings: baer, bär
 
     """
-  with_example(() => {
+  with_files(() => {
     write_file("x", "bär Customer #12\nbaer Customer #13\nmär C# Ltd\nmaer C# Ltd\n")
     expect run_command("clashes policy x") == CommandResult { exit_code: 1, stdout: expected }
   })
 }
 
 test "a spelling that starts with xn-- blocks nobody" with scenarios {
-  with_example(() => {
-    write_file("policy", "max-length 63\ny -> x\nz -> x\n")
-    write_file("names", "yn--abc Ann\n")
+  with_files(policy: "max-length 63\ny -> x\nz -> x\n", names: "yn--abc Ann\n", () => {
     expect run_command("check policy names zn--abc Eve")
       == CommandResult { stdout: "Allowed: zn--abc (Eve) would reserve 1 spelling.\n" }
     write_file("names", "yn--abc Ann\nzn--abc Eve\n")
@@ -120,9 +129,9 @@ test "a spelling that starts with xn-- isn't counted, whatever wrote it" with sc
     ab-cd    Eve            2
 
     """
-  with_example(() => {
-    write_file("policy", "max-length 63\n- -> --\nä = ae\nks -> x\n")
-    write_file("names", "xn-bär Ann\naxn-bär Bob\nksn-b Eve\nab-cd Eve\n")
+  rules = "max-length 63\n- -> --\nä = ae\nks -> x\n"
+  names = "xn-bär Ann\naxn-bär Bob\nksn-b Eve\nab-cd Eve\n"
+  with_files(policy: rules, names: names, () => {
     expect run_command("sizes policy names") == CommandResult { stdout: expected }
   })
 }
@@ -137,21 +146,16 @@ test "a spelling that starts with xn-- is no part of an impact" with scenarios {
       yn-abc (Ann) and zn-abc (Bob) from 2 to 3 spellings: xn-abc, yn-abc, zn-abc
 
     """
-  with_example(() => {
-    write_file("policy", "max-length 63\ny = z\n")
-    write_file("names", "yn--abc Ann\nzn--abc Bob\nyn-abc Ann\nzn-abc Bob\n")
+  rules = "max-length 63\ny = z\n"
+  names = "yn--abc Ann\nzn--abc Bob\nyn-abc Ann\nzn-abc Bob\n"
+  with_files(policy: rules, names: names, () => {
     expect run_command("impact policy names 'x = y = z'") == CommandResult { stdout: expected }
   })
 }
 
-const overlapping_policy = "max-length 63\no = oo = ou = u\nu = uu = w\n"
-const costly_name = "oouuuououuoooooouuuuuouoououuouuuuuouuooooouoooouououoouuooouou"
-
 test "an application that's too costly to count gets no verdict" with scenarios {
   set_time_limit(120s)
-  with_example(() => {
-    write_file("policy", overlapping_policy)
-    write_file("names", "tokyo Ann\n")
+  with_files(policy: overlapping_policy, names: "tokyo Ann\n", () => {
     expect run_command("check policy names {costly_name} Eve")
       == refusal("{costly_name} is too costly to count")
   })
@@ -160,15 +164,13 @@ test "an application that's too costly to count gets no verdict" with scenarios 
 test "a shorter name under the same table gets its exact count" with scenarios {
   name = "oououuuuoououuouuoouoooououoou"
   stdout = "Allowed: {name} (Eve) would reserve 782,906,435,093,340,906 spellings.\n"
-  with_example(() => {
-    write_file("policy", overlapping_policy)
-    write_file("names", "tokyo Ann\n")
+  with_files(policy: overlapping_policy, names: "tokyo Ann\n", () => {
     expect run_command("check policy names {name} Eve") == CommandResult { stdout }
   })
 }
 
 test "an application has to be a valid name" with scenarios {
-  with_example(() => {
+  with_files(() => {
     too_short = "Refused: öl (Eve) has 2 letters, and a name must have 3 to 20.\n"
     expect run_command("check policy names öl Eve")
       == CommandResult { exit_code: 1, stdout: too_short }
@@ -178,13 +180,6 @@ test "an application has to be a valid name" with scenarios {
       == refusal("the application: a name needs an owner")
     expect run_command("check policy names müller Eve --show 0").exit_code == 2
   })
-}
-
-const german_policy = "min-length 3\nmax-length 20\nä = ae\nö = oe\nü = ue\nß = ss\n"
-
-fn with_register(rules: Str, names: Str, scene: fn()) {
-  files = [("policy", rules.bytes), ("names", names.bytes)]
-  scenarios.run(main, autostart: false, files: files, scene)
 }
 
 test "one owner's many spellings each clash with another's, in the file's order" with scenarios {
@@ -199,7 +194,7 @@ test "one owner's many spellings each clash with another's, in the file's order"
 
     """
   names = "été Ann\nete Ann\nlyon Bob\nète Eve\nëtë Ann\nete Eve\n"
-  with_register("max-length 63\ne = é = è = ê = ë\n", names, () => {
+  with_files(policy: "max-length 63\ne = é = è = ê = ë\n", names: names, () => {
     expect run_command("clashes policy names --show 1") == CommandResult { exit_code: 1, stdout }
   })
 }
@@ -213,7 +208,7 @@ test "the total follows the table, and doesn't widen it" with scenarios {
     Reserved in all: 7 spellings for 3 names.
 
     """
-  with_register(german_policy, "müller Ann\ngröße Bob\nbonn Cy\n", () => {
+  with_files(names: "müller Ann\ngröße Bob\nbonn Cy\n", () => {
     expect run_command("sizes policy names --total") == CommandResult { stdout }
   })
 }
@@ -225,7 +220,7 @@ test "a total may be of one name, or none" with scenarios {
     Reserved in all: 1 spelling for 1 name.
 
     """
-  with_register(german_policy, "bonn Cy\n", () => {
+  with_files(names: "bonn Cy\n", () => {
     expect run_command("sizes --total policy names") == CommandResult { stdout }
     write_file("names", "# Nothing is registered yet\n")
     expect run_command("sizes policy names --total") == CommandResult {
@@ -245,7 +240,7 @@ test "a name that reserves nothing is one of the total's names" with scenarios {
 
     """
   names = "ab Ann\ngrüße Bob\ntü Cy\nwuppertal Dee\n"
-  with_register("min-length 3\nmax-length 6\nü = ue\nß = ss\n", names, () => {
+  with_files(policy: "min-length 3\nmax-length 6\nü = ue\nß = ss\n", names: names, () => {
     expect run_command("sizes policy names --total") == CommandResult { stdout }
   })
 }
@@ -259,7 +254,7 @@ test "the total counts a spelling once, and a name once for each of its rows" wi
     Reserved in all: 2 spellings for 3 names.
 
     """
-  with_register(german_policy, "müller Ann\nmueller Ann\nmüller Bob\nMüller Ann\n", () => {
+  with_files(names: "müller Ann\nmueller Ann\nmüller Bob\nMüller Ann\n", () => {
     expect run_command("sizes policy names --total") == CommandResult { stdout }
   })
 }
@@ -274,14 +269,16 @@ test "the total is never rounded" with scenarios {
     Reserved in all: 21,381,037,495,911,704,610 spellings for 3 names.
 
     """
-  with_register("max-length 63\ne = é = è\na = à\n", "{first} Ann\n{second} Bob\nlyon Cy\n", () => {
+  rules = "max-length 63\ne = é = è\na = à\n"
+  names = "{first} Ann\n{second} Bob\nlyon Cy\n"
+  with_files(policy: rules, names: names, () => {
     expect run_command("sizes policy names --total") == CommandResult { stdout }
   })
 }
 
 test "a mistake or a costly name leaves neither the table nor the total" with scenarios {
   set_time_limit(120s)
-  with_register(german_policy, "müller Ann\nköln.de Bob\n", () => {
+  with_files(names: "müller Ann\nköln.de Bob\n", () => {
     expect run_command("sizes policy names --total")
       == refusal("names:2: a name can't have a dot, so leave off the registry's ending")
     write_file("policy", overlapping_policy)
@@ -294,16 +291,11 @@ test "a mistake or a costly name leaves neither the table nor the total" with sc
 test "only sizes takes --total, and its help says so" with scenarios {
   (command, operands) =
     each(("clashes", ""), ("check", "bonn Eve"), ("apply", "names"), ("impact", "ø=oe"))
-  with_example(() => {
+  with_files(() => {
     result = run_command("{command} policy names {operands} --total")
     expect result.exit_code == 2 and result.stdout == "" and result.stderr.contains("--total")
     expect run_command("sizes --help").stdout.contains("--total")
   })
-}
-
-fn with_day(rules: Str, names: Str, applications: Str, scene: fn()) {
-  files = [("policy", rules.bytes), ("names", names.bytes), ("day", applications.bytes)]
-  scenarios.run(main, autostart: false, files: files, scene)
 }
 
 test "each application gets a verdict, and a bad one doesn't hold up the rest" with scenarios {
@@ -335,7 +327,7 @@ test "each application gets a verdict, and a bad one doesn't hold up the rest" w
     line 10: Allowed: bonn (Dee) would reserve 1 spelling.
 
     """
-  with_day(german_policy, "müller Müller GmbH\n", applications, () => {
+  with_files(names: "müller Müller GmbH\n", day: applications, () => {
     expect run_command("apply policy names day") == CommandResult { exit_code: 1, stdout }
   })
 }
@@ -361,7 +353,9 @@ test "only an application that's allowed blocks later ones" with scenarios {
       with tür (Bob) it shares 2 spellings: tuer and 1 more
 
     """
-  with_day("max-length 20\nö -> oe\nö -> o\nü = ue\n", "moeller Ann\n", applications, () => {
+  rules = "max-length 20\nö -> oe\nö -> o\nü = ue\n"
+  names = "moeller Ann\n"
+  with_files(policy: rules, names: names, day: applications, () => {
     expect run_command("apply policy names day --show 1") == CommandResult { exit_code: 1, stdout }
   })
 }
@@ -378,7 +372,9 @@ test "an owner's overlapping bundles count once, and not for what's registered" 
     line 5: Allowed: süß (Bob) would reserve 4 spellings.
 
     """
-  with_day("max-length 6\nü = ue\nß -> ss\n", "grüsse Ann\n", applications, () => {
+  rules = "max-length 6\nü = ue\nß -> ss\n"
+  names = "grüsse Ann\n"
+  with_files(policy: rules, names: names, day: applications, () => {
     expect run_command("apply policy names day") == CommandResult { stdout }
   })
 }
@@ -393,7 +389,9 @@ test "new spellings are counted exactly, though they're too many to list" with s
     line 2: Allowed: {acute} (Ann) would reserve 1,099,511,627,776 spellings.
 
     """
-  with_day("max-length 63\ne = é\nè -> e\nè -> é\n", "{plain} Ann\n", applications, () => {
+  rules = "max-length 63\ne = é\nè -> e\nè -> é\n"
+  names = "{plain} Ann\n"
+  with_files(policy: rules, names: names, day: applications, () => {
     expect run_command("apply policy names day") == CommandResult { stdout }
   })
 }
@@ -410,7 +408,7 @@ test "an application that's too costly to count doesn't hold up the rest" with s
       with rom (Bob) it shares 4 spellings: rom, room, roum and 1 more
 
     """
-  with_day(overlapping_policy, "paris Ann\n", applications, () => {
+  with_files(policy: overlapping_policy, names: "paris Ann\n", day: applications, () => {
     expect run_command("apply policy names day") == CommandResult { exit_code: 1, stdout }
   })
 }
@@ -432,7 +430,9 @@ test "an old Cyrillic letter or an iota subscript doesn't make another name" wit
     line 6: Allowed: strasse (Eve) would reserve 1 spelling.
 
     """
-  with_day("max-length 63\n", "москва Ann\nᾳδω Ann\nοδος Ann\nstraße Ann\n", applications, () => {
+  rules = "max-length 63\n"
+  names = "москва Ann\nᾳδω Ann\nοδος Ann\nstraße Ann\n"
+  with_files(policy: rules, names: names, day: applications, () => {
     expect run_command("apply policy names day") == CommandResult { exit_code: 1, stdout }
   })
 }
@@ -448,7 +448,7 @@ test "an iota subscript is a letter to the table and to the limits" with scenari
 
     """
   names = "ῳδη Ann\nωιδη Ann\nῳδης Bob\n\u{1c84}\u{1c82}\u{1c85} Cy\nтот Dee\n"
-  with_register("max-length 4\nῳ = ω\n", names, () => {
+  with_files(policy: "max-length 4\nῳ = ω\n", names: names, () => {
     expect run_command("sizes policy names --total") == CommandResult { stdout }
   })
 }
@@ -464,16 +464,16 @@ test "each command gives the same report however a letter was typed" with scenar
     "apply policy names day",
     "impact policy names *=y",
   )
-  with_example(() => {
-    reports = [usual, typed].map(letter => {
-      write_file("policy", "max-length 9\n{letter} -> x\n")
-      write_file("names", "a{letter}b Ann\na{usual}b Ann\na{usual}b Bob\naxb Cy\nayb Dee\n")
-      write_file("day", "a{letter}b Eve\n{usual} Eve\n{letter} Fay\n")
-      run_command(command.replace("*", letter))
+  var reports = List<CommandResult>()
+  for letter in [usual, typed] {
+    names = "a{letter}b Ann\na{usual}b Ann\na{usual}b Bob\naxb Cy\nayb Dee\n"
+    day = "a{letter}b Eve\n{usual} Eve\n{letter} Fay\n"
+    with_files(policy: "max-length 9\n{letter} -> x\n", names: names, day: day, () => {
+      reports.push(run_command(command.replace("*", letter)))
     })
+  }
 
-    expect reports[0].stderr == "" and reports[1] == reports[0]
-  })
+  expect reports[0].stderr == "" and reports[1] == reports[0]
 }
 
 test "a day may have one application, or none" with scenarios {
@@ -483,7 +483,7 @@ test "a day may have one application, or none" with scenarios {
     line 1001: Allowed: bonn (Ann) would reserve 1 spelling.
 
     """
-  with_day(german_policy, "", "{"\n".repeat(1000)}bonn Ann", () => {
+  with_files(names: "", day: "{"\n".repeat(1000)}bonn Ann", () => {
     expect run_command("apply policy names day") == CommandResult { stdout }
     write_file("day", "# Sunday\n")
     expect run_command("apply policy names day") == CommandResult {
@@ -493,7 +493,7 @@ test "a day may have one application, or none" with scenarios {
 }
 
 test "a day gets no report if a file can't be read whole" with scenarios {
-  with_day(german_policy, "bonn Ann\n", "bär Ann\n", () => {
+  with_files(names: "bonn Ann\n", day: "bär Ann\n", () => {
     expect run_command("apply policy names x") == refusal("x: no such file or folder")
     write_file("x", [u8(0xe4), ' ', 'A'])
     expect run_command("apply policy names x") == refusal("x: it isn't UTF-8 text")
@@ -528,7 +528,7 @@ test "saving keeps the register as it was typed, and adds each allowed name once
 
     """
   file = each("names", "new")
-  with_day(german_policy, names, applications, () => {
+  with_files(names: names, day: applications, () => {
     expect run_command("apply policy names day") == CommandResult { exit_code: 1, stdout }
     expect read_file("names") == names
     expect run_command("apply policy names day --save {file}")
@@ -541,7 +541,7 @@ test "saving keeps the register as it was typed, and adds each allowed name once
 
 test "the register is saved even if nothing is added" with scenarios {
   names = "\u{feff}# Names\r\nbär Ann"
-  with_day(german_policy, names, "baer Bob\nbär Ann\n", () => {
+  with_files(names: names, day: "baer Bob\nbär Ann\n", () => {
     if each(none, some(""), some("\u{feff}# Names")) is some(earlier) { write_file("new", earlier) }
     expect run_command("apply policy names day --save new").exit_code == 1
     expect read_file("new") == names
@@ -554,7 +554,7 @@ fn lost_lines(file: Str) -> CommandResult {
 
 test "a save is refused if it would wipe out the register or the policy" with scenarios {
   (operands, file) = each(("day names", "names"), ("names day", "policy"), ("names day", "day"))
-  with_day(german_policy, "müller Ann\nbonn Cy\n", "mueller Eve\nkiel Dee\n", () => {
+  with_files(names: "müller Ann\nbonn Cy\n", day: "mueller Eve\nkiel Dee\n", () => {
     before = read_file(file)
     expect run_command("apply policy {operands} --save {file}") == lost_lines(file)
     expect read_file(file) == before
@@ -570,7 +570,7 @@ test "an earlier copy takes one day's names, twice over, but not another day's" 
     line 2: Allowed: kiel (Dee) would reserve 1 spelling.
 
     """
-  with_day(german_policy, "müller Ann\nbonn Cy\n", "mueller Eve\nkiel Dee\n", () => {
+  with_files(names: "müller Ann\nbonn Cy\n", day: "mueller Eve\nkiel Dee\n", () => {
     write_file("copy", "müller Ann\n")
     write_file("later", "ulm Fay\n")
     for _ in 0..2 {
@@ -584,7 +584,7 @@ test "an earlier copy takes one day's names, twice over, but not another day's" 
 }
 
 test "a save doesn't make the file's last line longer" with scenarios {
-  with_day(german_policy, "müller Anna\n", "ulm Fay\n", () => {
+  with_files(names: "müller Anna\n", day: "ulm Fay\n", () => {
     write_file("copy", "müller Ann")
     expect run_command("apply policy names day --save copy") == lost_lines("copy")
     expect read_file("copy") == "müller Ann"
@@ -600,7 +600,7 @@ test "a save goes ahead just if each of the file's lines stays as it is" with sc
   text = held.utf8_lossy()
   lines = text.trim_suffix("\r").lines()
   loses_nothing = saved.bytes.starts_with(held) and saved.lines().first_items(lines.size) == lines
-  with_day(german_policy, names, "bonn C\n", () => {
+  with_files(names: names, day: "bonn C\n", () => {
     write_file("copy", held)
     result = run_command("apply policy names day --save copy")
     if loses_nothing {
@@ -613,7 +613,7 @@ test "a save goes ahead just if each of the file's lines stays as it is" with sc
 
 test "a run that stops leaves the file as it was" with scenarios {
   set_time_limit(120s)
-  with_day(german_policy, "müller Müller GmbH\n", "bär Ann\nköln Bob\rbonn Cy\n", () => {
+  with_files(names: "müller Müller GmbH\n", day: "bär Ann\nköln Bob\rbonn Cy\n", () => {
     expect run_command("apply policy names day --save names")
       == refusal("day:2: lines have to end with LF or CR LF")
     expect read_file("names") == "müller Müller GmbH\n"
@@ -628,7 +628,7 @@ test "a run that stops leaves the file as it was" with scenarios {
 }
 
 test "there's no report if the register can't be saved" with scenarios {
-  with_day(german_policy, "bonn Ann\n", "bär Ann\n", () => {
+  with_files(names: "bonn Ann\n", day: "bär Ann\n", () => {
     expect run_command("apply policy names day --save x/new")
       == refusal("x/new: no such file or folder")
   })
@@ -636,7 +636,7 @@ test "there's no report if the register can't be saved" with scenarios {
 
 test "wherever the disk fails, the file changes just if there's a report" with scenarios {
   (file, change) = (each("names", "new"), each(0..=20))
-  with_day(german_policy, "bonn Ann\n", "bär Ann\n", () => {
+  with_files(names: "bonn Ann\n", day: "bär Ann\n", () => {
     before = read_file(file)
     scenarios.main_host().edit_disk(disk => { disk.failing_changes = [change] })
     result = run_command("apply policy names day --save {file}")
@@ -651,14 +651,14 @@ test "wherever the disk fails, the file changes just if there's a report" with s
 
 test "the register is saved whole or not at all" with scenarios {
   set_time_limit(120s)
-  with_day(german_policy, "bonn Ann", "bär Ann\nköln Bob\n", () => {
+  with_files(names: "bonn Ann", day: "bär Ann\nköln Bob\n", () => {
     scenarios.check_all_or_nothing("apply policy names day --save names")
   })
 }
 
 test "two runs that save to one register lose no name, and let in no clash" with scenarios {
   set_time_limit(120s)
-  with_day(german_policy, "bonn Ann\n", "grünkohl Ann\nbär Ann\n", () => {
+  with_files(names: "bonn Ann\n", day: "grünkohl Ann\nbär Ann\n", () => {
     write_file("other", "gruenkohl Bob\nköln Bob\n")
     scenarios.check_concurrent(
       "apply policy names day --save names",
@@ -669,7 +669,7 @@ test "two runs that save to one register lose no name, and let in no clash" with
 
 test "of two days that are saved to one new file at once, the later is refused" with scenarios {
   set_time_limit(120s)
-  with_day(german_policy, "bonn Ann\n", "bär Ann\n", () => {
+  with_files(names: "bonn Ann\n", day: "bär Ann\n", () => {
     write_file("other", "köln Bob\n")
     first = start_command("apply policy names day --save new")
     second = start_command("apply policy names other --save new")
@@ -691,7 +691,7 @@ test "impact shows the bundles and the clashes that would grow" with scenarios {
       müller (Müller GmbH) and mueller (Anna Mueller) from 2 to 4 spellings: mueler and 3 more
 
     """
-  with_example(() => {
+  with_files(() => {
     expect run_command("impact policy names 'ø = oe' 'll -> l' --show 1")
       == CommandResult { exit_code: 1, stdout: expected }
   })
@@ -699,14 +699,14 @@ test "impact shows the bundles and the clashes that would grow" with scenarios {
 
 test "a substitution that's in the table already has no impact" with scenarios {
   expected = "Bundles that grow: 0 of 9\nNew clashes: 0\nExisting clashes that grow: 0\n"
-  with_example(() => {
+  with_files(() => {
     expect run_command("impact policy names ä=ae") == CommandResult { stdout: expected }
     expect run_command("impact policy names 'ä ='") == refusal("\"ä =\": a spelling is missing")
   })
 }
 
 test "a mistake in a file is reported with its place" with scenarios {
-  with_example(() => {
+  with_files(() => {
     expect run_command("sizes policy x") == refusal("x: no such file or folder")
     write_file("x", "ä = ae")
     expect run_command("sizes x names") == refusal("x: a line such as \"max-length 63\" is needed")
@@ -718,7 +718,7 @@ test "a mistake in a file is reported with its place" with scenarios {
 }
 
 test "a register whose lines end with a bare CR isn't taken for an empty one" with scenarios {
-  with_example(() => {
+  with_files(() => {
     write_file("x", "# Names\rbär Ann\r")
     expect run_command("check policy x baer Eve")
       == refusal("x:1: lines have to end with LF or CR LF")
@@ -727,7 +727,7 @@ test "a register whose lines end with a bare CR isn't taken for an empty one" wi
 
 test "a limit that's written with = isn't taken for a substitution" with scenarios {
   message = "a limit isn't a substitution: write it in the policy file, as in \"max-length 63\""
-  with_example(() => {
+  with_files(() => {
     write_file("x", "max-length 9\nmin-length=4\nae -> x\noe -> x")
     write_file("y", "baer Ann")
     expect run_command("check x y boer Eve") == refusal("x:2: {message}")
@@ -739,10 +739,10 @@ test "a limit that's written with = isn't taken for a substitution" with scenari
 // Changes one byte of a valid input, or truncates the input there.
 test "a damaged file is either read or refused" (is_policy: Bool, position: u16, new_byte: u8?)
     with scenarios {
-  var damaged = copy (if is_policy { example_policy } else { example_names })
+  var damaged = copy (if is_policy { example_policy } else { example_names }).bytes
   index = Int(position) % damaged.size
   if new_byte is some(byte) { damaged[index] = byte } else { damaged.truncate(index) }
-  with_example(() => {
+  with_files(() => {
     write_file(if is_policy { "policy" } else { "names" }, damaged)
     result = run_command("sizes policy names")
     expect result.exit_code == if result.stdout.is_empty() { 2 } else { 0 }
@@ -750,7 +750,7 @@ test "a damaged file is either read or refused" (is_policy: Bool, position: u16,
 }
 
 test "lost output is reported" with scenarios {
-  with_example(() => {
+  with_files(() => {
     process = start_command("sizes policy names")
     process.close_output()
     expect process.wait_for_exit(1m) == 3
@@ -758,20 +758,12 @@ test "lost output is reported" with scenarios {
 }
 
 test "the help describes each command" with scenarios {
-  with_example(() => {
+  with_files(() => {
     expect run_command("--help").stdout.contains("NAME OWNER        allow or block an application")
   })
 }
 
 // The proofs stop before the reports, so these tests compare all that's printed with the model.
-fn with_files(world: model.World, entries: [model.Entry], scene: fn()) {
-  scenarios.run(main, autostart: false, () => {
-    write_file("policy", world.policy_file())
-    write_file("names", model.names_file(entries))
-    scene()
-  })
-}
-
 type FewShown = Int where 1 <= it <= 5
 
 fn spellings(count: Int) -> Text { count.with_noun("spelling", "spellings") }
@@ -792,7 +784,7 @@ test "sizes prints the model's counts" (seed: u64) with scenarios {
     "{entry.name} {entry.owner} {world.bundle(entry.name).size.with_commas()}"
   })
 
-  with_files(world, entries, () => {
+  with_files(policy: world.policy_file(), names: model.names_file(entries), () => {
     result = run_command("sizes policy names")
     expect result.exit_code == 0 and result.stderr == ""
     expect result.stdout.lines()[1..].map(line => line.words().list().join(" ")) == expected
@@ -804,7 +796,7 @@ test "sizes --total adds the model's total to the same table" (seed: u64) with s
   samples.Sample { world, entries } = samples.wide(seed)
   names = Set.of(entries).size.with_noun("name", "names")
   line = "Reserved in all: {spellings(world.reserved(entries).size)} for {names}.\n"
-  with_files(world, entries, () => {
+  with_files(policy: world.policy_file(), names: model.names_file(entries), () => {
     stdout = run_command("sizes policy names").stdout + line
     expect run_command("sizes policy names --total") == CommandResult { stdout }
   })
@@ -818,7 +810,7 @@ test "clashes prints the model's clashes" (seed: u64, show: FewShown?) with scen
   stdout =
     "{found.size.with_noun("clash", "clashes")} among {names}.\n{clash_lines(found, show else 3)}"
   option = if show is some(count) { " --show {count}" } else { "" }
-  with_files(world, entries, () => {
+  with_files(policy: world.policy_file(), names: model.names_file(entries), () => {
     expect run_command("clashes policy names{option}")
       == CommandResult { exit_code: if found.is_empty() { 0 } else { 1 }, stdout }
   })
@@ -853,7 +845,7 @@ test "check prints the model's verdict" (seed: u64, show: FewShown) with scenari
   set_time_limit(120s)
   samples.Sample { world, entries } = samples.wide(seed)
   applicant = entries[0]
-  with_files(world, entries[1..], () => {
+  with_files(policy: world.policy_file(), names: model.names_file(entries[1..]), () => {
     expect run_command("check policy names {applicant.name} {applicant.owner} --show {show}")
       == models_check(world, entries[1..], applicant, show)
   })
@@ -919,8 +911,10 @@ test "apply prints the model's verdicts and totals" (
 ) with scenarios {
   set_time_limit(120s)
   (samples.Sample { world, entries }, applicants) = draw_day(seed, scripts, has_one_owner)
-  with_files(world, entries, () => {
-    write_file("day", model.names_file(applicants))
+  rules = world.policy_file()
+  names = model.names_file(entries)
+  day = model.names_file(applicants)
+  with_files(policy: rules, names: names, day: day, () => {
     expect run_command("apply policy names day --show {show}")
       == models_apply(world, entries, applicants, show)
   })
@@ -963,7 +957,7 @@ test "impact prints the model's differences" (seed: u64, show: FewShown) with sc
   if added.is_empty() { return }
   current = model.World { ..world, rules: world.rules[added.size..] }
   proposals = added.map(rule => "'{rule.line()}'").join(" ")
-  with_files(current, entries, () => {
+  with_files(policy: current.policy_file(), names: model.names_file(entries), () => {
     expect run_command("impact policy names --show {show} -- {proposals}")
       == models_impact(current, world, entries, show)
   })
