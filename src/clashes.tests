@@ -48,19 +48,18 @@ test "a registered name that's now too long still holds its valid variants" {
 fn expect_models_verdict(world: model.World, entries: [model.Entry], applicant: model.Entry) {
   application = Registration.parse(applicant.name, applicant.owner)
   registrations = register.parse(model.names_file(entries))
-  expected = Set.of(entries).keys().filter_map(entry => world.clash(applicant, entry))
-  is_valid = world.allows_length(applicant.name)
-  match judge(policy.parse(world.policy_file()), registrations, application, show_all) {
-    :bad_length => expect not is_valid
-    :allowed(size) => {
-      expect is_valid and expected.is_empty()
-      expect size.decimal() == "{world.bundle(applicant.name).size}"
-    }
-    :blocked(found) => {
-      expect is_valid and not found.is_empty()
-      expect found.map(clash => as_model(clash)) == expected
-    }
+  verdict: model.Verdict = match judge(
+    policy.parse(world.policy_file()),
+    registrations,
+    application,
+    show_all,
+  ) {
+    :allowed(size) => :allowed(size.decimal().to_int() else panic("a sample's bundle is small"))
+    :bad_length => :bad_length
+    :blocked(found) => :blocked(found.map(clash => as_model(clash)))
   }
+
+  expect verdict == world.verdict(entries, applicant)
 }
 
 test "a verdict is the model's" (

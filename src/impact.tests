@@ -12,30 +12,20 @@ fn expect_models_impact(proposed: model.World, added: Size, entries: [model.Entr
     1,
   )
 
-  var grown = List<Text>()
-  for entry in Set.of(entries) {
-    (before, after) = (current.bundle(entry.name).size, proposed.bundle(entry.name).size)
-    expect before <= after
-    if before < after { grown.push("{entry.label()} {before} {after}") }
-  }
-
-  expect impact.grown.map(each => "{each.registration} {each.before} {each.after}") == grown
-
-  var new_clashes = List<Text>(), wider_clashes = List<Text>()
-  known = current.clashes(entries)
-  for clash in proposed.clashes(entries) {
-    line = "{clash.first} {clash.second} {clash.spellings.size}"
-    match known.first_where(each => each.first == clash.first and each.second == clash.second) {
-      none => new_clashes.push(line)
-      some(before) => if before != clash { wider_clashes.push("{line} {before.spellings.size}") }
-    }
-  }
-
-  expect impact.new_clashes.map(clash => summary(clash)) == new_clashes
-  expect impact.wider_clashes.map(each => "{summary(each.clash)} {each.before}") == wider_clashes
+  expected = model.impact(current, proposed, entries)
+  expect impact.grown.map(each => "{each.registration} {each.before} {each.after}")
+    == expected.grown.map(each => "{each.label} {each.before} {each.after}")
+  expect impact.new_clashes.map(clash => summary(clash))
+    == expected.new_clashes.map(clash => models_summary(clash))
+  expect impact.wider_clashes.map(each => "{summary(each.clash)} {each.before}")
+    == expected.wider_clashes.map(each => "{models_summary(each.clash)} {each.before}")
 }
 
 fn summary(clash: Clash) -> Text { "{clash.first} {clash.second} {clash.count}" }
+
+fn models_summary(clash: model.Clash) -> Text {
+  "{clash.first} {clash.second} {clash.spellings.size}"
+}
 
 test "an impact is the difference between two runs of the model" (
   small: samples.SmallWorld,

@@ -823,22 +823,22 @@ fn models_check(
   show: Size,
 ) -> CommandResult {
   label = applicant.label()
-  if not world.allows_length(applicant.name) {
-    length = applicant.name.char_count().with_noun("letter", "letters")
-    stdout =
-      "Refused: {label} has {length}, and a name must have {world.shortest} to {world.longest}.\n"
-    return CommandResult { exit_code: 1, stdout }
+  match world.verdict(entries, applicant) {
+    :allowed(size) => CommandResult {
+      stdout: "Allowed: {label} would reserve {spellings(size)}.\n",
+    }
+    :bad_length => {
+      length = applicant.name.char_count().with_noun("letter", "letters")
+      limits = "{world.shortest} to {world.longest}"
+      stdout = "Refused: {label} has {length}, and a name must have {limits}.\n"
+      CommandResult { exit_code: 1, stdout }
+    }
+    :blocked(found) => {
+      lines = found.map(clash => "  with {clash.second} it shares {shared(clash, show)}\n").join("")
+      stdout = "Blocked: {label} clashes with {found.size.with_noun("name", "names")}.\n{lines}"
+      CommandResult { exit_code: 1, stdout }
+    }
   }
-
-  found = Set.of(entries).filter_map(entry => world.clash(applicant, entry))
-  if found.is_empty() {
-    size = world.bundle(applicant.name).size
-    return CommandResult { stdout: "Allowed: {label} would reserve {spellings(size)}.\n" }
-  }
-
-  lines = found.map(clash => "  with {clash.second} it shares {shared(clash, show)}\n").join("")
-  stdout = "Blocked: {label} clashes with {found.size.with_noun("name", "names")}.\n{lines}"
-  CommandResult { exit_code: 1, stdout }
 }
 
 test "check prints the model's verdict" (seed: u64, show: FewShown) with scenarios {
@@ -857,17 +857,14 @@ fn models_apply(
   applicants: [model.Entry],
   show: Size,
 ) -> CommandResult {
-  var held = copy entries, reserved = Set<Text>(), verdicts = List<Text>()
+  var held = copy entries, verdicts = List<Text>()
   for at, applicant in applicants {
     checked = models_check(world, held, applicant, show)
     verdicts.push("line {at + 1}: {checked.stdout}")
-    if checked.exit_code == 0 {
-      held.push(applicant)
-      reserved.extend(world.bundle(applicant.name))
-    }
+    if checked.exit_code == 0 { held.push(applicant) }
   }
 
-  fresh = reserved.difference(Set.of(entries.flat_map(entry => world.bundle(entry.name))))
+  fresh = world.reserved(held[entries.size..]).difference(world.reserved(entries))
   totals = ["Allowed", "Blocked", "Refused"].map(word => {
     "{verdicts.count(verdict => verdict.contains(word))} {word.lower_ascii()}"
   })
@@ -926,28 +923,20 @@ fn models_impact(
   entries: [model.Entry],
   show: Size,
 ) -> CommandResult {
-  grown = Set.of(entries).filter_map(entry => {
-    (before, after) = (current.bundle(entry.name).size, proposed.bundle(entry.name).size)
-    if before == after { return none }
-    "  {entry.label()} from {before.with_commas()} to {spellings(after)}\n"
+  impact = model.impact(current, proposed, entries)
+  grown = impact.grown.map(each => {
+    "  {each.label} from {each.before.with_commas()} to {spellings(each.after)}\n"
   })
 
-  known = current.clashes(entries)
-  var fresh = List<model.Clash>(), wider = List<Text>()
-  for clash in proposed.clashes(entries) {
-    match known.first_where(each => each.first == clash.first and each.second == clash.second) {
-      none => fresh.push(clash)
-      some(before) => if before != clash {
-        count = before.spellings.size.with_commas()
-        wider.push("  {clash.first} and {clash.second} from {count} to {shared(clash, show)}\n")
-      }
-    }
-  }
+  wider = impact.wider_clashes.map(each => {
+    pair = "{each.clash.first} and {each.clash.second}"
+    "  {pair} from {each.before.with_commas()} to {shared(each.clash, show)}\n"
+  })
 
   stdout = "Bundles that grow: {grown.size} of {Set.of(entries).size}\n{grown.join("")}"
-    + "New clashes: {fresh.size}\n{clash_lines(fresh, show)}"
+    + "New clashes: {impact.new_clashes.size}\n{clash_lines(impact.new_clashes, show)}"
     + "Existing clashes that grow: {wider.size}\n{wider.join("")}"
-  CommandResult { exit_code: if fresh.is_empty() { 0 } else { 1 }, stdout }
+  CommandResult { exit_code: if impact.new_clashes.is_empty() { 0 } else { 1 }, stdout }
 }
 
 test "impact prints the model's differences" (seed: u64, show: FewShown) with scenarios {

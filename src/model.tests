@@ -1,5 +1,5 @@
-// A slow model that lists every variant. It's written from the rules in NOTES.md, and uses none of
-// the program's code.
+// A slow model that lists every variant. It's written from the rules in README.md and NOTES.md, and
+// uses none of the program's code.
 import unicode
 
 // A line of the table. One that's one way has two sides.
@@ -107,7 +107,7 @@ fn clash_of(first: Entry, ours: [Text], second: Entry, theirs: Set<Text>) -> Cla
   Clash { first: first.label(), second: second.label(), spellings }
 }
 
-pub fn World.clash(self, first: Entry, second: Entry) -> Clash? {
+fn World.clash(self, first: Entry, second: Entry) -> Clash? {
   clash_of(first, @bundle(first.name), second, Set.of(@bundle(second.name)))
 }
 
@@ -124,4 +124,39 @@ pub fn World.clashes(self, entries: [Entry]) -> List<Clash> {
   }
 
   found
+}
+
+pub type Verdict = allowed(bundle_size: Int) | bad_length | blocked(List<Clash>)
+
+pub fn World.verdict(self, entries: [Entry], applicant: Entry) -> Verdict {
+  if not @allows_length(applicant.name) { return :bad_length }
+  found = Set.of(entries).filter_map(entry => @clash(applicant, entry))
+  if found.is_empty() { :allowed(@bundle(applicant.name).size) } else { :blocked(found) }
+}
+
+pub data Growth { label: Text, before: Int, after: Int }
+pub data WiderClash { clash: Clash, before: Int }
+pub data Impact { grown: List<Growth>, new_clashes: List<Clash>, wider_clashes: List<WiderClash> }
+
+// Works out the bundles and the clashes in both worlds, and lists the differences.
+pub fn impact(current: World, proposed: World, entries: [Entry]) -> Impact {
+  var grown = List<Growth>()
+  for entry in Set.of(entries) {
+    (before, after) = (current.bundle(entry.name).size, proposed.bundle(entry.name).size)
+    expect before <= after
+    if before < after { grown.push(Growth { label: entry.label(), before, after }) }
+  }
+
+  known = current.clashes(entries)
+  var new_clashes = List<Clash>(), wider_clashes = List<WiderClash>()
+  for clash in proposed.clashes(entries) {
+    match known.first_where(each => each.first == clash.first and each.second == clash.second) {
+      none => new_clashes.push(clash)
+      some(earlier) => if earlier != clash {
+        wider_clashes.push(WiderClash { clash, before: earlier.spellings.size })
+      }
+    }
+  }
+
+  Impact { grown, new_clashes, wider_clashes }
 }
