@@ -132,3 +132,50 @@ test "an application that's too costly to count doesn't hold up the rest" with s
     expect run_command("apply policy names day") == CommandResult { exit_code: 1, stdout }
   })
 }
+
+// Ann holds 60 spellings of "federation-europeenne-des-eleves". Each word has the ten "e"s of one.
+const anns_accents = """
+  eéeèèeeeeè éeeééeeéee ééeeéééeéè eeeèéeéeéé eèèéèèeeéé eeeèéèéeee èeèéeéèéeé eeeéeeéeéè eeéeééeééé
+  eèeéeèéeéè eéeéeèeééé eèeèeeeeee eeèeéeeéèe èeeèèèeeèè eèeèeeeéée eeèéeéeéeè eèèeèeeééè éèeééèèeée
+  eèeéeeèèèè eeeeeéeèèe eeeéèèeeee èéeeéeeéée eèèeéèeèèe eeéèèèeeéè èeeéeeeéèé éeeeéeeèèe eèééeeeeéè
+  éèèèeéééeè eeeééeéeeè eéééeéeeeé eeeèeeeèeé èeèeééeéèè èééèèeéeèé èèeeeèééeé èeèeeeeéee eèéeeeeeeé
+  eeéeéeeèee éeeèeeéèeè eeéèéèéeèe èeéeéeeeee eeeèeèèéee eèééèeeééè éeeéeeéèée eeèeeeeéeé eeeeéeeeèe
+  eéeééèèeeè èeééeèéeee èèééèèéeéé eeèééeéeee eéeèeéeèee eeeeééeeee eeéeéééeee eeeeéèeeeè èèééèèeeee
+  éeéeéeéèée eeéeeeeeeé éèeéèeeèèé éeèeèeèeeé éeeèeeeeée eèèeeeeeée
+  """
+
+fn anns_line(accents: Str) -> Text {
+  parts = "federation-europeenne-des-eleves".split('e').list()
+  var line = copy parts[0]
+  for at, accent in accents.char_list() { line.add("{accent}{parts[at + 1]}") }
+  "{line} Ann\n"
+}
+
+test "new spellings count once among an owner's many overlapping names" with scenarios {
+  applications = """
+    fèdération-éuropeénné-dés-éleves Ann
+    féderation-èuropèenne-des-eleves Ann
+    fèdération-éuropeénné-dés-éleves Ann
+    lyon Bob
+    fedération-europeenne-dés-elévès Ann
+    federation-europeenne-des-eleves Ann
+    féderation-èuropèenne-des-eleves Ann
+
+    """
+  stdout = """
+    7 applications: 7 allowed, 0 blocked, 0 refused.
+    Newly reserved: 53 spellings.
+    line 1: Allowed: fèdération-éuropeénné-dés-éleves (Ann) would reserve 3,456 spellings.
+    line 2: Allowed: féderation-èuropèenne-des-eleves (Ann) would reserve 17,496 spellings.
+    line 3: Allowed: fèdération-éuropeénné-dés-éleves (Ann) would reserve 3,456 spellings.
+    line 4: Allowed: lyon (Bob) would reserve 1 spelling.
+    line 5: Allowed: fedération-europeenne-dés-elévès (Ann) would reserve 11,664 spellings.
+    line 6: Allowed: federation-europeenne-des-eleves (Ann) would reserve 59,049 spellings.
+    line 7: Allowed: féderation-èuropèenne-des-eleves (Ann) would reserve 17,496 spellings.
+
+    """
+  names = anns_accents.words().map(accents => anns_line(accents)).join("")
+  with_files(policy: "max-length 63\ne = é\ne = è\n", names: names, day: applications, () => {
+    expect run_command("apply policy names day") == CommandResult { stdout }
+  })
+}

@@ -2,6 +2,10 @@
 import server/scenarios { CommandResult, run_command, write_file }
 import ../main { costly_name, overlapping_policy, refusal, with_files }
 
+// Under this table, two names can share spellings though neither is in the other's bundle.
+const merging_policy = "min-length 4\nmax-length 20\nä = ae\næ = ae\nß -> ss\n"
+const bear_names = "bærstraße Bob\nbärstrasse Eve\nbaerstrasse Ann\nbarstraße Cy\nbaer Dee\n"
+
 test "an application that clashes is blocked, and the spellings are shown" with scenarios {
   expected = """
     Blocked: größenmassstaebe (Eve) clashes with 1 name.
@@ -59,5 +63,32 @@ test "a shorter name under the same table gets its exact count" with scenarios {
   stdout = "Allowed: {name} (Eve) would reserve 782,906,435,093,340,906 spellings.\n"
   with_files(policy: overlapping_policy, names: "tokyo Ann\n", () => {
     expect run_command("check policy names {name} Eve") == CommandResult { stdout }
+  })
+}
+
+test "an application is shown each rival, but not its owner's name" with scenarios {
+  stdout = """
+    Blocked: bärstraße (Eve) clashes with 2 names.
+      with bærstraße (Bob) it shares 2 spellings: baerstrasse and 1 more
+      with baerstrasse (Ann) it shares 2 spellings: baerstrasse and 1 more
+
+    """
+  with_files(policy: merging_policy, names: bear_names, () => {
+    expect run_command("check policy names BÄRSTRAßE Eve --show 1")
+      == CommandResult { exit_code: 1, stdout }
+  })
+}
+
+test "an application that's too short is refused for that, though it has a rival" with scenarios {
+  stdout = "Refused: bär (Eve) has 3 letters, and a name must have 4 to 20.\n"
+  with_files(policy: merging_policy, names: bear_names, () => {
+    expect run_command("check policy names bär Eve") == CommandResult { exit_code: 1, stdout }
+  })
+}
+
+test "after --, an owner may look like an option" with scenarios {
+  stdout = "Allowed: bärs (-h) would reserve 2 spellings.\n"
+  with_files(policy: merging_policy, names: bear_names, () => {
+    expect run_command("check -- policy names bärs -h") == CommandResult { stdout }
   })
 }

@@ -44,3 +44,23 @@ test "a spelling that starts with xn-- is no part of an impact" with scenarios {
     expect run_command("impact policy names 'x = y = z'") == CommandResult { stdout: expected }
   })
 }
+
+test "a bundle doesn't grow by spellings that are too long" with scenarios {
+  stdout = """
+    Bundles that grow: 3 of 5
+      søren (Ann) from 1 to 2 spellings
+      müller (Cy) from 2 to 4 spellings
+      mueller (Dee) from 2 to 4 spellings
+    New clashes: 1
+      søren (Ann) and sören (Bob) share 1 spelling: soeren
+    Existing clashes that grow: 1
+      müller (Cy) and mueller (Dee) from 2 to 4 spellings: mueler, mueller, müler and 1 more
+
+    """
+  rules = "max-length 7\nö = oe\nü = ue\n"
+  names = "søren Ann\nsören Bob\nmüller Cy\nmueller Dee\nsøndergaard Eve\n"
+  with_files(policy: rules, names: names, () => {
+    expect run_command("impact policy names 'ø = oe' 'll -> l'")
+      == CommandResult { exit_code: 1, stdout }
+  })
+}

@@ -68,3 +68,10 @@ test "a damaged file is either read or refused" (is_policy: Bool, position: u16,
     expect result.exit_code == if result.stdout.is_empty() { 2 } else { 0 }
   })
 }
+
+test "a substitution whose sides are read the same is a mistake" with scenarios {
+  with_files(policy: "max-length 63\n# Greek\nᾳ = αι\n", names: "αιδω Ann\n", () => {
+    expect run_command("sizes policy names")
+      == refusal("policy:3: a substitution has the same spelling twice")
+  })
+}

@@ -84,3 +84,17 @@ test "each command gives the same report however a letter was typed" with scenar
 
   expect reports[0].stderr == "" and reports[1] == reports[0]
 }
+
+test "an owner's case matters, but not its spacing or how it was typed" with scenarios {
+  stdout = """
+    2 clashes among 3 names.
+      bär (Zoë Lee) and bär (zoë lee) share 2 spellings: baer, bär
+      baer (Zoë Lee) and bär (zoë lee) share 2 spellings: baer, bär
+
+    """
+  rules = "max-length 63\r\nä = ae\r\n"
+  names = "bär  Zoë   Lee\r\nbaer Zoe\u{308} L\u{200b}ee\r\nBÄR Zoë Lee\r\nbär zoë lee\r\n"
+  with_files(policy: rules, names: names, () => {
+    expect run_command("clashes policy names") == CommandResult { exit_code: 1, stdout }
+  })
+}

@@ -135,3 +135,20 @@ test "only sizes takes --total, and its help says so" with scenarios {
     expect run_command("sizes --help").stdout.contains("--total")
   })
 }
+
+test "the table lines up wide letters and separate marks" with scenarios {
+  stdout = """
+    Name      Owner  Spellings
+    ssss      Ann            5
+    a         Bob            2
+    コーヒー  Cy             2
+    力\u{3099}ス      Dee            2
+    ẹ\u{301}ẹ        Eve            2
+
+    """
+  rules = "max-length 10\nß = ss\na -> b\nb -> c\nー = -\n力 = カ\nẹ = e\n"
+  names = "ssss Ann\na Bob\nコーヒー Cy\n力\u{3099}ス Dee\nẹ\u{301}ẹ Eve\n"
+  with_files(policy: rules, names: names, () => {
+    expect run_command("sizes policy names") == CommandResult { stdout }
+  })
+}
