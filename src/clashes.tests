@@ -108,7 +108,7 @@ test "a register's clashes are the model's where variants look encoded" (seed: u
 
 test "no clash is missed when every short name is taken" (small: samples.SmallWorld) {
   set_time_limit(120s)
-  (world, entries) = (small.world(), samples.crowded_register())
+  (world, entries) = (small.world(), samples.all_short_names())
   expect clashes_in(world, entries) == world.clashes(entries)
 }
 

@@ -53,10 +53,7 @@ test "a registered name that's too costly stops the day, but only if it's needed
 }
 
 test "an application whose new spellings are too costly to count is refused, and holds nothing" {
-  // The name at `at` has the spellings with "a" both there and ten letters on, so the first ten
-  // letters of a spelling can leave any subset of the names in play.
-  names =
-    List.filled_by(10, at => "{"{"x".repeat(at)}a{"x".repeat(9 - at)}".repeat(2)} Ann\n").join("")
+  names = samples.entangled("x")
   applications = "{"x".repeat(20)} Ann\n{"b".repeat(20)} Bob"
   rulebook = policy.parse("max-length 20\nx -> a\nx -> b")
   expect outcome_of(rulebook, names, applications).summary()
@@ -76,7 +73,9 @@ test "an application whose new spellings are too costly to count is refused, and
     == "{"x".repeat(20)} (Ann): 0"
 }
 
-test "an owner's new spellings are the model's, in a crowded register" (small: samples.SmallWorld) {
+test "the new spellings are the model's when one owner takes every short name" (
+  small: samples.SmallWorld,
+) {
   set_time_limit(120s)
 
   // With these two lines, most names of the same length overlap.
@@ -85,7 +84,7 @@ test "an owner's new spellings are the model's, in a crowded register" (small: s
     world.rules.push(model.Rule { sides: [letter, "a"], is_one_way: true })
   }
 
-  entries = samples.crowded_register().map(entry => model.Entry { ..entry, owner: "Ann" })
+  entries = samples.all_short_names().map(entry => model.Entry { ..entry, owner: "Ann" })
   (registered, applicants) = (entries[..20], entries[20..])
 
   // The lower limit has even these small bundles counted by a pile.

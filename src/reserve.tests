@@ -34,23 +34,16 @@ test "huge bundles that overlap are counted exactly" {
   expect total_of("max-length 63\ne = é\ne = è\ne = ê", names) == "27670116110564327422"
 }
 
-// Ten names of 20 letters, with "a" in two places ten letters apart. If the filler may be "a" or
-// "b", the first ten letters of a spelling can leave any subset of them in play.
-fn entangled(filler: Str) -> Text {
-  halves = List.filled_by(10, at => "{filler.repeat(at)}a{filler.repeat(9 - at)}")
-  halves.map(half => "{half}{half} Ann\n").join("")
-}
-
 test "a name whose new spellings are too costly to count stops the total" {
   rulebook = policy.parse("max-length 20\nx -> a\nx -> b\ny -> a\ny -> b")
   strict = Policy { ..rulebook, max_steps: 500_000 }
-  names = register.parse("{entangled("y")}{"x".repeat(20)} Bob")
+  names = register.parse("{samples.entangled("y")}{"x".repeat(20)} Bob")
   with_y = (9.pow(10) - 8.pow(10)) - (4.pow(10) - 3.pow(10))
   expect total(rulebook, names).to_u64() == u64(3.pow(20) + with_y)
   expect total(strict, names) fails TooCostly.name(_)
 
   // It costs little if one name has all the spellings of the others.
-  covered = register.parse("{entangled("x")}{"x".repeat(20)} Bob")
+  covered = register.parse("{samples.entangled("x")}{"x".repeat(20)} Bob")
   expect total(strict, covered).to_u64() == u64(3.pow(20))
 }
 
@@ -62,7 +55,7 @@ test "a register of any size has a total if its names are cheap" {
 
 test "names that share nothing have a total, even if a pile gives up on them" {
   rulebook = policy.parse("max-length 30\nx -> a\nx -> b")
-  lines = entangled("x").lines().map(line => copy line)
+  lines = samples.entangled("x").lines().map(line => copy line)
   names = List.filled_by(10, at => lines[at].replace(" ", "{"a".repeat(at)}{"b".repeat(9 - at)} "))
   strict = Policy { ..rulebook, max_steps: 500_000 }
   registrations = register.parse(names.join("\n"))
@@ -85,9 +78,9 @@ fn expect_models_total(world: model.World, entries: [model.Entry]) {
     == "{world.reserved(entries).size}"
 }
 
-test "the total is the model's, in a crowded register" (small: samples.SmallWorld) {
+test "the total is the model's when every short name is taken" (small: samples.SmallWorld) {
   set_time_limit(120s)
-  expect_models_total(small.world(), samples.crowded_register())
+  expect_models_total(small.world(), samples.all_short_names())
 }
 
 test "the total is the model's, in any script" (seed: u64) {

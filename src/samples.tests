@@ -37,7 +37,7 @@ pub fn SmallWorld.world(self) -> World {
 pub fn SmallEntry.entry(self) -> Entry { Entry { name: spell(@letters), owner: @owner.name } }
 
 // Every name of one to three letters, with the owners taking turns.
-pub fn crowded_register() -> List<Entry> {
+pub fn all_short_names() -> List<Entry> {
   ends = [Letter.a, Letter.e, Letter.umlaut]
   var names = List<Name>()
   for first in ends {
@@ -49,6 +49,13 @@ pub fn crowded_register() -> List<Entry> {
   }
 
   List.filled_by(names.size, at => Entry { name: spell(names[at]), owner: Owner.all[at % 3].name })
+}
+
+// A names file of ten names of 20 letters, with "a" in two places ten letters apart. If the filler
+// may be "a" or "b", the first ten letters of a spelling can leave any subset of them in play.
+pub fn entangled(filler: Str) -> Text {
+  halves = List.filled_by(10, at => "{filler.repeat(at)}a{filler.repeat(9 - at)}")
+  halves.map(half => "{half}{half} Ann\n").join("")
 }
 
 // A wide world draws its letters from some of these scripts. They have letters of one to four
