@@ -1,6 +1,7 @@
 // A finite set of spellings, held as a deterministic automaton with no cycles. Each spelling has
 // just one path through it, so counting paths counts distinct spellings.
 import big { Nat }
+import ./hashing
 import ./listing { is_ascending, lists }
 import ./work { Budget, Exhausted }
 

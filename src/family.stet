@@ -2,6 +2,7 @@
 //
 // Letters are *kin* if a chain of substitutions links them. A variant only ever swaps letters for
 // their kin, so it has the same pattern of kin as its name, and that pattern is the family.
+import ./hashing
 import ./policy { Substitution, Table }
 import ./variants { fits, rewrites }
 
@@ -59,7 +60,7 @@ pub fn Families.new(table: Table) -> Families {
 
 fn Families.extend(self, start: Family, kin: Char) -> Family {
   if start.last == kin and @elastic.has(kin) { return start }
-  Family { hash: (start.hash ^ u64(Int(kin))) *% 0x100000001b3, last: kin }
+  Family { hash: hashing.with_letter(start.hash, kin), last: kin }
 }
 
 spec fn Families.after(self, start: Family, word: [Char]) -> Family {

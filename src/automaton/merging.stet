@@ -46,3 +46,12 @@ Merged is Walk {
     @all.states[place].edges.map(edge => Move { letter: edge.letter, to: @stand_ins[edge.to] })
   }
 }
+
+fn Automaton.merged(self, edit budget: Budget) -> Automaton {
+  claim if succeeds {
+    every word: List<Char> { result.accepts(word) == @accepts(word) }
+  }
+
+  stand_ins = @stand_ins(edit budget)
+  build(Merged { all: self, stand_ins }, edit budget)
+}

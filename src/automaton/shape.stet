@@ -17,7 +17,7 @@ pub fn Automaton.depths(self) -> List<Int> {
 pub fn Automaton.fingerprint(self) -> u64 {
   var hash: u64 = 0
   for state in @states {
-    for edge in state.edges { hash = (hash ^ u64(Int(edge.letter))) *% 0x100000001b3 }
+    for edge in state.edges { hash = hashing.with_letter(hash, edge.letter) }
   }
 
   hash

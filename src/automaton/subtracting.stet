@@ -14,7 +14,12 @@ spec fn Without.any_accepts(self, followers: [Follower], word: [Char]) -> Bool {
   }
 }
 
-fn Without.after(self, followers: [Follower], letter: Char, edit budget: Budget) -> List<Follower> {
+fn Without.followers_after(
+  self,
+  followers: [Follower],
+  letter: Char,
+  edit budget: Budget,
+) -> List<Follower> {
   claim if succeeds {
     every word: List<Char> {
       if word.size > 0 and word[0] == letter {
@@ -61,7 +66,7 @@ Without is Walk {
   ) -> List<Move<(Size, List<Follower>)>> {
     var moves = List<Move<(Size, List<Follower>)>>()
     for edge in @kept.states[place.0].edges {
-      followers = @after(place.1, edge.letter, edit budget)
+      followers = @followers_after(place.1, edge.letter, edit budget)
       moves.push(Move { letter: edge.letter, to: (edge.to, followers) })
     }
 

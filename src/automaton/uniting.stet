@@ -8,7 +8,7 @@ fn Automaton.edges_of(self, id: Size?) -> [Move<Size>] {
   if id is some(at) { @states[at].edges } else { [] }
 }
 
-fn Automaton.after(self, id: Size?, letter: Char) -> Size? { @states[try id].after(letter) }
+fn Automaton.next_state(self, id: Size?, letter: Char) -> Size? { @states[try id].after(letter) }
 
 Either is Walk {
   Place = (Size?, Size?)
@@ -32,7 +32,7 @@ Either is Walk {
     letters = letters_of(edges)
     budget.spend(:scan, letters.size * edges.size)
     letters.map(letter => {
-      Move { letter, to: (@left.after(place.0, letter), @right.after(place.1, letter)) }
+      Move { letter, to: (@left.next_state(place.0, letter), @right.next_state(place.1, letter)) }
     })
   }
 }
@@ -46,7 +46,5 @@ pub fn unite(left: Automaton, right: Automaton, edit budget: Budget) -> Automato
     }
   }
 
-  all = build(Either { left, right }, edit budget)
-  stand_ins = all.stand_ins(edit budget)
-  build(Merged { all, stand_ins }, edit budget)
+  build(Either { left, right }, edit budget).merged(edit budget)
 }
