@@ -6,7 +6,7 @@ import ./listing { Listing, are_first, is_count, lists }
 import ./policy { Policy }
 import ./register { Registration }
 import ./rivals { RivalIndex }
-import ./variants { is_bundle_size, is_valid_variant }
+import ./variants { is_bundle, is_bundle_size, is_valid_variant }
 import ./work { Budget, Exhausted, TooCostly }
 
 part proofs/clashes
@@ -28,6 +28,10 @@ pub spec fn is_shared(
 
 pub spec fn are_rivals(policy: Policy, first: Registration, second: Registration) -> Bool {
   first.owner != second.owner and any word: List<Char> { is_shared(policy, first, second, word) }
+}
+
+pub spec fn has_no_rival(policy: Policy, application: Registration, held: [Registration]) -> Bool {
+  every other in held { not are_rivals(policy, application, other) }
 }
 
 // True if the clash is between two owners, and shows spellings that both of them claim.
@@ -54,10 +58,7 @@ fn clash_between(
   second: Registration,
   show: ShowCount,
 ) -> Clash? {
-  proved require every word: List<Char> {
-    first_bundle.accepts(word) == is_valid_variant(policy, first.name, word)
-  }
-
+  proved require is_bundle(policy, first.name, first_bundle)
   claim if succeeds { (result is not none) == are_rivals(policy, first, second) }
   claim if succeeds and result is some(clash) {
     clash.first == first and clash.second == second and clash.is_real(policy)
@@ -87,7 +88,9 @@ fn clash_between(
 
 pub type Verdict = allowed(bundle_size: Nat) | bad_length | blocked(List<Clash>)
 
-// True if it's the verdict that the application deserves against these names.
+// True if it's the verdict that the application deserves against these names. Nobody is blocked
+// without being shown a valid spelling that another owner's name claims too. Each rival comes once,
+// in the register's order, with the right count and spellings.
 pub spec fn Verdict.is_right(
   self,
   policy: Policy,
@@ -101,7 +104,7 @@ pub spec fn Verdict.is_right(
     :allowed(size) => {
       has_valid_length
         and is_bundle_size(policy, application.name, size)
-        and every other in registrations { not are_rivals(policy, application, other) }
+        and has_no_rival(policy, application, registrations)
     }
     :blocked(found) => {
       has_valid_length
@@ -123,39 +126,6 @@ pub fn judge(
   show: ShowCount,
 ) -> Verdict {
   claim if succeeds { result.is_right(policy, registrations, application, show) }
-  claim if succeeds {
-    (result is :bad_length)
-      == not (policy.limits.shortest <= application.name.size <= policy.limits.longest)
-  }
-
-  claim if succeeds and result is :allowed(_) {
-    every other in registrations { not are_rivals(policy, application, other) }
-  }
-
-  claim if succeeds and result is :allowed(size) { is_bundle_size(policy, application.name, size) }
-
-  // Nobody is blocked without being shown a valid spelling that another owner's name claims too.
-  claim if succeeds and result is :blocked(found) {
-    found.size > 0 and every clash in found {
-      clash.first == application and registrations.has(clash.second) and clash.is_real(policy)
-    }
-  }
-
-  claim if succeeds and result is :blocked(found) {
-    every other in registrations {
-      not are_rivals(policy, application, other) or any clash in found { clash.second == other }
-    }
-  }
-
-  // Each rival comes once, in the register's order, with the right count and spellings.
-  claim if succeeds and result is :blocked(found) {
-    found.map(clash => clash.second)
-      == registrations.filter(other => are_rivals(policy, application, other))
-  }
-
-  claim if succeeds and result is :blocked(found) {
-    every clash in found { clash.is_exact(policy, show) }
-  }
 
   if not policy.limits.allows(application.name.size) { return :bad_length }
   bundle = variants.bundle(policy, application.name)

@@ -2,15 +2,15 @@
 import big { Nat }
 import parallel
 import ./automaton { Automaton }
-import ./clashes { ShowCount, Verdict, are_rivals }
+import ./clashes { ShowCount, Verdict, are_rivals, has_no_rival }
 import ./family { Families, Family }
 import ./index { Index }
 import ./listing { is_count }
 import ./outline { Outline }
 import ./policy { Policy }
 import ./register { Application, Registration, Request }
-import ./reserve { Crowd, count_new, is_bundle, is_new, is_reserved }
-import ./variants
+import ./reserve { Crowd, count_new, is_gain, is_new, is_reserved }
+import ./variants { is_bundle }
 import ./work { TooCostly }
 
 part proofs/day
@@ -53,10 +53,6 @@ spec fn Ruling.is_right(
     :too_costly(:name(name)) => request is :valid(application) and application.name == name
     :too_costly(:pair(_, _)) => request is :valid(_)
   }
-}
-
-spec fn has_no_rival(policy: Policy, application: Registration, held: [Registration]) -> Bool {
-  every other in held { not are_rivals(policy, application, other) }
 }
 
 spec fn is_gained(
@@ -125,7 +121,7 @@ fn Ledger.new(policy: Policy, registered: [Registration]) -> Ledger {
 fn Ledger.add(edit self, registration: Registration, bundle: Automaton, gain: Nat) {
   from registration
   proved require has_no_rival(@policy, registration, @held)
-  proved require is_count(gain.value(), word => is_new(@policy, registration.name, @held, word))
+  proved require is_gain(@policy, registration.name, @held, gain.value())
   claim identical(@policy, old @policy) and @registered == old @registered
   claim @held == with_name(old @held, registration)
 
@@ -191,9 +187,7 @@ fn Ledger.count_by_crowd(
   }
 
   claim identical(@policy, old @policy) and @registered == old @registered and @held == old @held
-  claim if result is some(gain) {
-    is_count(gain.value(), word => is_new(@policy, application.name, @held, word))
-  }
+  claim if result is some(gain) { is_gain(@policy, application.name, @held, gain.value()) }
 
   if own.size < reserve.crowd_size { return none }
   key = (@families.of(application.name), copy application.owner)

@@ -9,7 +9,7 @@ import ./pile { Pile }
 import ./policy { Policy }
 import ./register { Registration }
 import ./spelling { Spelling }
-import ./variants { is_valid_variant }
+import ./variants { is_bundle, is_valid_variant }
 import ./work { Budget, Exhausted, TooCostly }
 
 part proofs/reserve
@@ -18,10 +18,6 @@ part proofs/reserve
 pub const crowd_size = 16
 const large_family = 1000
 const sample_gap = 64
-
-pub spec fn is_bundle(policy: Policy, name: [Char], bundle: Automaton) -> Bool {
-  every word: List<Char> { bundle.accepts(word) == is_valid_variant(policy, name, word) }
-}
 
 pub spec fn is_reserved(policy: Policy, names: [Registration], word: [Char]) -> Bool {
   any each in names { is_valid_variant(policy, each.name, word) }
@@ -35,7 +31,7 @@ spec fn is_reserve_size(policy: Policy, names: [Registration], size: Int) -> Boo
   is_count(size, word => is_reserved(policy, names, word))
 }
 
-spec fn is_gain(policy: Policy, name: [Char], held: [Registration], gain: Int) -> Bool {
+pub spec fn is_gain(policy: Policy, name: [Char], held: [Registration], gain: Int) -> Bool {
   is_count(gain, word => is_new(policy, name, held, word))
 }
 
@@ -48,9 +44,7 @@ pub fn count_new(
   max_steps: Size,
 ) -> Nat {
   proved require is_bundle(policy, name, bundle)
-  claim if succeeds {
-    is_count(result.value(), word => is_new(policy, name, others, word))
-  }
+  claim if succeeds { is_gain(policy, name, others, result.value()) }
 
   if others.any(other => other.name == name) { return Nat.zero() }
   var reserved = List<Automaton>()
@@ -207,9 +201,7 @@ fn by_family(policy: Policy, names: [Registration]) -> List<List<Registration>> 
 
 // Counts the spellings that any of the names has, whoever owns it.
 pub fn total(policy: Policy, registrations: [Registration]) -> Nat {
-  claim if succeeds {
-    is_count(result.value(), word => is_reserved(policy, registrations, word))
-  }
+  claim if succeeds { is_reserve_size(policy, registrations, result.value()) }
 
   groups = by_family(policy, registrations)
   counts = parallel.map(groups, names => total_of_family(policy, names))

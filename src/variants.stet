@@ -204,18 +204,19 @@ Variants is Walk {
   }
 }
 
+// True if the automaton has each valid variant of the name, and nothing else.
+pub spec fn is_bundle(policy: Policy, name: [Char], bundle: Automaton) -> Bool {
+  every word: List<Char> { bundle.accepts(word) == is_valid_variant(policy, name, word) }
+}
+
 fn build_bundle(policy: Policy, name: Spelling, edit budget: Budget) -> Automaton {
-  claim if succeeds {
-    every word: List<Char> { result.accepts(word) == is_valid_variant(policy, name, word) }
-  }
+  claim if succeeds { is_bundle(policy, name, result) }
 
   joining.keep_normal(automaton.build(Variants { policy, name }, edit budget), edit budget)
 }
 
 pub fn bundle(policy: Policy, name: Spelling) -> Automaton {
-  claim if succeeds {
-    every word: List<Char> { result.accepts(word) == is_valid_variant(policy, name, word) }
-  }
+  claim if succeeds { is_bundle(policy, name, result) }
 
   var budget = Budget(policy.max_steps)
   build_bundle(policy, name, edit budget) catch Exhausted(_) { fail TooCostly.name(name) }
