@@ -2,7 +2,7 @@
 // just one path through it, so counting paths counts distinct spellings.
 import big { Nat }
 import ./hashing
-import ./listing { is_ascending, lists }
+import ./listing { is_ascending, is_count, lists }
 import ./work { Budget, Exhausted }
 
 part automaton/building, automaton/counting, automaton/shape

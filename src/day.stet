@@ -3,13 +3,12 @@ import big { Nat }
 import parallel
 import ./automaton { Automaton }
 import ./clashes { ShowCount, Verdict, are_rivals, has_no_rival }
-import ./family { Families, Family }
+import ./gain { OwnerPiles, is_gain, is_new, is_reserved }
 import ./index { Index }
 import ./listing { is_count }
 import ./outline { Outline }
 import ./policy { Policy }
 import ./register { Application, Registration, Request }
-import ./reserve { Crowd, count_new, is_gain, is_new, is_reserved }
 import ./variants { is_bundle }
 import ./work { TooCostly }
 
@@ -65,7 +64,7 @@ spec fn is_gained(
 }
 
 // The register as it stands partway through the day. `precedents` has allowed applications, by the
-// fingerprints of their bundles. `crowds` is by family and owner.
+// fingerprints of their bundles.
 type Ledger {
   policy: read Policy,
   registered: [Registration],
@@ -73,17 +72,14 @@ type Ledger {
   listed: Set<Registration>,
   index: Index,
   outline: Outline,
-  families: Families,
-  crowds: Map<(Family, Text), Crowd> = Map(),
+  piles: OwnerPiles,
   precedents: Map<u64, Registration> = Map(),
   newly_reserved: Nat = Nat.zero(),
 }
   claim every each: Registration { @listed.has(each) == @held.has(each) }
   claim identical(@index.table, @policy.table) and @index.registrations == @held
   claim every _, each in @precedents { @held.has(each) and has_no_rival(@policy, each, @held) }
-  claim every _, crowd in @crowds {
-    identical(crowd.policy, @policy) and every each in crowd.names { @held.has(each) }
-  }
+  claim identical(@piles.policy, @policy) and @piles.are_drawn_from(@held)
   claim @registered.is_prefix_of(@held)
   claim is_count(@newly_reserved.value(), word => is_gained(@policy, @registered, @held, word))
 
@@ -113,7 +109,7 @@ fn Ledger.new(policy: Policy, registered: [Registration]) -> Ledger {
     listed: Set.of(registered),
     index: Index(policy.table, registered),
     outline: outline_of(policy, registered),
-    families: Families(policy.table),
+    piles: OwnerPiles(policy),
   }
 }
 
@@ -154,17 +150,26 @@ fn Ledger.has_precedent(self, application: Registration, bundle: Automaton) -> B
     and variants.bundle(@policy, earlier.name) == bundle
 }
 
+// True if `near` is some of the `held` names, with all that share a spelling with the application.
+spec fn covers_overlaps(
+  policy: Policy,
+  application: Registration,
+  near: [Registration],
+  held: [Registration],
+) -> Bool {
+  (every other in near { held.has(other) }) and every other in held {
+    if any word: List<Char> { clashes.is_shared(policy, application, other, word) } {
+      near.has(other)
+    }
+  }
+}
+
 // Returns the names that the index can't rule out, in the register's order.
 fn Ledger.near(self, application: Registration, bundle: Automaton) -> List<Registration> {
   proved require is_bundle(@policy, application.name, bundle)
   claim result.filter(other => are_rivals(@policy, application, other))
     == @held.filter(other => are_rivals(@policy, application, other))
-  claim every other in result { @held.has(other) }
-  claim every other in @held {
-    if any word: List<Char> { clashes.is_shared(@policy, application, other, word) } {
-      result.has(other)
-    }
-  }
+  claim covers_overlaps(@policy, application, result, @held)
 
   positions = @index.candidates(bundle, @policy.max_steps)
   near = positions.map(position => @held[position])
@@ -172,36 +177,23 @@ fn Ledger.near(self, application: Registration, bundle: Automaton) -> List<Regis
   near
 }
 
-// A shortcut for counting the new spellings of an application that overlaps many of its owner's
-// names. Returns none if those are few, or too costly to pile.
-fn Ledger.count_by_crowd(
-  edit self,
-  application: Registration,
-  bundle: Automaton,
-  own: [Registration],
-) -> Nat? {
+// Adds an application that has no rival, and counts what it gains.
+fn Ledger.admit(edit self, application: Registration, bundle: Automaton, near: [Registration]) {
+  from application
   proved require is_bundle(@policy, application.name, bundle)
-  proved require every each in own { @held.has(each) }
-  proved require every word: List<Char> {
+  proved require has_no_rival(@policy, application, @held)
+  proved require covers_overlaps(@policy, application, near, @held)
+  claim identical(@policy, old @policy) and @registered == old @registered
+  claim @held == if succeeds { with_name(old @held, application) } else { old @held }
+
+  // It has no rival, so only its owner's names can have any of its spellings.
+  own = near.filter(other => other.owner == application.owner)
+  prove every word: List<Char> {
     is_new(@policy, application.name, own, word) == is_new(@policy, application.name, @held, word)
   }
 
-  claim identical(@policy, old @policy) and @registered == old @registered and @held == old @held
-  claim if result is some(gain) { is_gain(@policy, application.name, @held, gain.value()) }
-
-  if own.size < reserve.crowd_size { return none }
-  key = (@families.of(application.name), copy application.owner)
-
-  // A pile takes a while to make, so there's none until a count has proved slow without it.
-  if not @crowds.has(key) {
-    {
-      return count_new(@policy, application.name, bundle, own, @policy.max_steps / 1000)
-    } catch TooCostly(_) {}
-  }
-
-  edit crowd = @crowds.get_or_insert(key, Crowd(@policy))
-  crowd.extend(@policy, own) catch TooCostly(_) { return none }
-  crowd.pile.count_missing(bundle)
+  gain = @piles.count_gain(application, bundle, own, proof_only(@held))
+  @add(application, bundle, gain)
 }
 
 // Gives the application its verdict, and adds it if it's allowed.
@@ -231,17 +223,7 @@ fn Ledger.judge(edit self, application: Registration, show: ShowCount) -> Verdic
   near = @near(application, bundle)
   compared = if may_skip_names { near[..] } else { @held[..] }
   verdict = clashes.judge(@policy, compared, application, show)
-  if verdict is not :allowed(_) { return verdict }
-
-  // It has no rival, so only its owner's names can have any of its spellings.
-  own = near.filter(other => other.owner == application.owner)
-  prove every word: List<Char> {
-    is_new(@policy, application.name, own, word) == is_new(@policy, application.name, @held, word)
-  }
-
-  gain = @count_by_crowd(application, bundle, own)
-    else count_new(@policy, application.name, bundle, own, @policy.max_steps)
-  @add(application, bundle, gain)
+  if verdict is :allowed(_) { @admit(application, bundle, near) }
   verdict
 }
 

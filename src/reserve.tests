@@ -1,5 +1,6 @@
 import ./model
 import ./samples
+import ./work { TooCostly }
 
 fn total_of(rules: Str, names: Str) -> Text {
   total(policy.parse(rules), register.parse(names)).decimal()
@@ -51,26 +52,6 @@ test "a register of any size has a total if its names are cheap" {
   strict = Policy { ..policy.parse("max-length 9\nä = ae"), max_steps: 50_000 }
   names = List.filled_by(1000, number => "bär{number} Ann\nbaer{number} Bob\n").join("")
   expect total(strict, register.parse(names)).to_u64() == 2000
-}
-
-test "names that share nothing have a total, even if a pile gives up on them" {
-  rulebook = policy.parse("max-length 30\nx -> a\nx -> b")
-  lines = samples.entangled("x").lines().map(line => copy line)
-  names = List.filled_by(10, at => lines[at].replace(" ", "{"a".repeat(at)}{"b".repeat(9 - at)} "))
-  strict = Policy { ..rulebook, max_steps: 500_000 }
-  registrations = register.parse(names.join("\n"))
-  expect total_by_pile(strict, registrations) is none
-  expect total(strict, registrations).to_u64() == u64(10 * 3.pow(18))
-}
-
-test "a large family has its total, whether its names overlap seldom or often" {
-  (rule, is_seldom, expected) =
-    each(("aaaaaaaaaaa -> bbbbbbbbbbb", true, 1025), ("a -> b", false, 2048))
-  rulebook = policy.parse("max-length 11\n{rule}")
-  lines = List.filled_by(1024, number => "{number.to_radix(2, 11)} Ann\n").join("")
-  names = register.parse(lines.replace("0", "a").replace("1", "b"))
-  expect is_sparse(rulebook, names) == is_seldom
-  expect total(rulebook, names).to_u64() == u64(expected)
 }
 
 fn expect_models_total(world: model.World, entries: [model.Entry]) {

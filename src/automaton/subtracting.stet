@@ -85,7 +85,7 @@ fn Automaton.has_no_end(self) -> Bool {
 }
 
 // Returns the spellings that are in `kept` and in none of the `removed`.
-pub fn subtract(kept: Automaton, removed: [Automaton], edit budget: Budget) -> Automaton {
+fn subtract(kept: Automaton, removed: [Automaton], edit budget: Budget) -> Automaton {
   claim if succeeds {
     every word: List<Char> {
       result.accepts(word)
@@ -101,4 +101,18 @@ pub fn subtract(kept: Automaton, removed: [Automaton], edit budget: Budget) -> A
   }
 
   build(Without { kept, removed }, edit budget)
+}
+
+// Counts the spellings that are in `kept` and in none of the `removed`.
+pub fn count_missing(kept: Automaton, removed: [Automaton], edit budget: Budget) -> Nat {
+  claim if succeeds {
+    is_count(
+      result.value(),
+      word => kept.accepts(word) and every each in removed { not each.accepts(word) },
+    )
+  }
+
+  rest = subtract(kept, removed, edit budget)
+  proof lists_each_once(rest)
+  rest.count(edit budget)
 }
