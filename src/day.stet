@@ -1,12 +1,10 @@
 // Judges a day's applications, first come, first served.
 import big { Nat }
-import parallel
 import ./automaton { Automaton }
 import ./clashes { ShowCount, Verdict, are_rivals, has_no_rival }
 import ./gain { OwnerPiles, is_gain, is_new, is_reserved }
-import ./index { Index }
+import ./holdings { Holdings, covers_overlaps, with_name }
 import ./listing { is_count }
-import ./outline { Outline }
 import ./policy { Policy }
 import ./register { Application, Registration, Request }
 import ./variants { is_bundle }
@@ -29,10 +27,6 @@ pub spec fn register_after(registered: [Registration], rulings: [Ruling]) -> [Re
 
 spec fn Ruling.applied_to(self, held: [Registration]) -> [Registration] {
   if self is :judged(application, :allowed(_)) { with_name(held, application) } else { held }
-}
-
-spec fn with_name(held: [Registration], added: Registration) -> [Registration] {
-  if held.has(added) { held } else { held + [added] }
 }
 
 spec fn Ruling.is_right(
@@ -63,86 +57,62 @@ spec fn is_gained(
   is_reserved(policy, after, word) and not is_reserved(policy, before, word)
 }
 
-// The register as it stands partway through the day. `precedents` has allowed applications, by the
-// fingerprints of their bundles.
+// What the day has come to so far. `precedents` has allowed applications, by the fingerprints of
+// their bundles.
 type Ledger {
   policy: read Policy,
   registered: [Registration],
-  held: List<Registration>,
-  listed: Set<Registration>,
-  index: Index,
-  outline: Outline,
+  held: Holdings,
   piles: OwnerPiles,
   precedents: Map<u64, Registration> = Map(),
   newly_reserved: Nat = Nat.zero(),
 }
-  claim every each: Registration { @listed.has(each) == @held.has(each) }
-  claim identical(@index.table, @policy.table) and @index.registrations == @held
-  claim every _, each in @precedents { @held.has(each) and has_no_rival(@policy, each, @held) }
-  claim identical(@piles.policy, @policy) and @piles.are_drawn_from(@held)
-  claim @registered.is_prefix_of(@held)
-  claim is_count(@newly_reserved.value(), word => is_gained(@policy, @registered, @held, word))
-
-// Leaves out a name that's too costly, which stops the day only if an application needs it.
-fn outline_of(policy: Policy, names: [Registration]) -> Outline {
-  parallel.fold(
-    names.size,
-    256,
-    Outline(),
-    (widest, at) => {
-      bundle = variants.bundle(policy, names[at].name) catch TooCostly(_) { return }
-      widest.widen(Outline.of(bundle))
-    },
-    (widest, later) => widest.widen(later),
+  claim identical(@held.policy, @policy) and identical(@piles.policy, @policy)
+  claim every _, each in @precedents {
+    @held.names.has(each) and has_no_rival(@policy, each, @held.names)
+  }
+  claim @piles.are_drawn_from(@held.names)
+  claim @registered.is_prefix_of(@held.names)
+  claim is_count(
+    @newly_reserved.value(),
+    word => is_gained(@policy, @registered, @held.names, word),
   )
-}
 
 fn Ledger.new(policy: Policy, registered: [Registration]) -> Ledger {
   claim identical(result.policy, policy)
     and result.registered == registered
-    and result.held == registered
+    and result.held.names == registered
 
-  Ledger {
-    policy,
-    registered,
-    held: registered,
-    listed: Set.of(registered),
-    index: Index(policy.table, registered),
-    outline: outline_of(policy, registered),
-    piles: OwnerPiles(policy),
-  }
+  Ledger { policy, registered, held: Holdings(policy, registered), piles: OwnerPiles(policy) }
 }
 
 // `gain` is the number of its spellings that no name in the ledger has.
 fn Ledger.add(edit self, registration: Registration, bundle: Automaton, gain: Nat) {
   from registration
-  proved require has_no_rival(@policy, registration, @held)
-  proved require is_gain(@policy, registration.name, @held, gain.value())
+  proved require has_no_rival(@policy, registration, @held.names)
+  proved require is_gain(@policy, registration.name, @held.names, gain.value())
   claim identical(@policy, old @policy) and @registered == old @registered
-  claim @held == with_name(old @held, registration)
+  claim @held.names == with_name(old @held.names, registration)
 
   proof listing.add_counts(
     @newly_reserved.value(),
-    word => is_gained(@policy, @registered, @held, word),
+    word => is_gained(@policy, @registered, @held.names, word),
     gain.value(),
-    word => is_new(@policy, registration.name, @held, word),
-    word => is_gained(@policy, @registered, with_name(@held, registration), word),
+    word => is_new(@policy, registration.name, @held.names, word),
+    word => is_gained(@policy, @registered, with_name(@held.names, registration), word),
   )
   @newly_reserved = @newly_reserved.add(gain)
   @precedents[bundle.fingerprint()] = copy registration
-  if not @listed.add(registration) { return }
-  @held.push(copy registration)
-  @index.add(registration)
-  @outline.widen(Outline.of(bundle))
+  @held.add(registration, bundle)
 }
 
 // True if the owner has been allowed the very same bundle today. Without this, each of an owner's
 // thousands of spellings of a name would find all the others in the index.
 fn Ledger.has_precedent(self, application: Registration, bundle: Automaton) -> Bool {
   proved require is_bundle(@policy, application.name, bundle)
-  claim if succeeds and result { has_no_rival(@policy, application, @held) }
+  claim if succeeds and result { has_no_rival(@policy, application, @held.names) }
   claim if succeeds and result {
-    every word: List<Char> { not is_new(@policy, application.name, @held, word) }
+    every word: List<Char> { not is_new(@policy, application.name, @held.names, word) }
   }
 
   @precedents.get(bundle.fingerprint()) is some(earlier)
@@ -150,49 +120,29 @@ fn Ledger.has_precedent(self, application: Registration, bundle: Automaton) -> B
     and variants.bundle(@policy, earlier.name) == bundle
 }
 
-// True if `near` is some of the `held` names, with all that share a spelling with the application.
-spec fn covers_overlaps(
-  policy: Policy,
-  application: Registration,
-  near: [Registration],
-  held: [Registration],
-) -> Bool {
-  (every other in near { held.has(other) }) and every other in held {
-    if any word: List<Char> { clashes.is_shared(policy, application, other, word) } {
-      near.has(other)
-    }
-  }
-}
-
-// Returns the names that the index can't rule out, in the register's order.
-fn Ledger.near(self, application: Registration, bundle: Automaton) -> List<Registration> {
-  proved require is_bundle(@policy, application.name, bundle)
-  claim result.filter(other => are_rivals(@policy, application, other))
-    == @held.filter(other => are_rivals(@policy, application, other))
-  claim covers_overlaps(@policy, application, result, @held)
-
-  positions = @index.candidates(bundle, @policy.max_steps)
-  near = positions.map(position => @held[position])
-  proof picking_suffices(@held, positions, other => are_rivals(@policy, application, other))
-  near
-}
-
 // Adds an application that has no rival, and counts what it gains.
-fn Ledger.admit(edit self, application: Registration, bundle: Automaton, near: [Registration]) {
+fn Ledger.count_and_add(
+  edit self,
+  application: Registration,
+  bundle: Automaton,
+  near: [Registration],
+) {
   from application
   proved require is_bundle(@policy, application.name, bundle)
-  proved require has_no_rival(@policy, application, @held)
-  proved require covers_overlaps(@policy, application, near, @held)
+  proved require has_no_rival(@policy, application, @held.names)
+  proved require covers_overlaps(@policy, application, near, @held.names)
   claim identical(@policy, old @policy) and @registered == old @registered
-  claim @held == if succeeds { with_name(old @held, application) } else { old @held }
+  claim @held.names
+    == if succeeds { with_name(old @held.names, application) } else { old @held.names }
 
   // It has no rival, so only its owner's names can have any of its spellings.
   own = near.filter(other => other.owner == application.owner)
   prove every word: List<Char> {
-    is_new(@policy, application.name, own, word) == is_new(@policy, application.name, @held, word)
+    is_new(@policy, application.name, own, word)
+      == is_new(@policy, application.name, @held.names, word)
   }
 
-  gain = @piles.count_gain(application, bundle, own, proof_only(@held))
+  gain = @piles.count_gain(application, bundle, own, proof_only(@held.names))
   @add(application, bundle, gain)
 }
 
@@ -200,12 +150,12 @@ fn Ledger.admit(edit self, application: Registration, bundle: Automaton, near: [
 fn Ledger.judge(edit self, application: Registration, show: ShowCount) -> Verdict {
   from application
   claim identical(@policy, old @policy) and @registered == old @registered
-  claim if succeeds { result.is_right(@policy, old @held, application, show) }
-  claim @held
+  claim if succeeds { result.is_right(@policy, old @held.names, application, show) }
+  claim @held.names
     == if succeeds and result is :allowed(_) {
-      with_name(old @held, application)
+      with_name(old @held.names, application)
     } else {
-      old @held
+      old @held.names
     }
 
   if not @policy.limits.allows(application.name.size) { return :bad_length }
@@ -213,25 +163,25 @@ fn Ledger.judge(edit self, application: Registration, show: ShowCount) -> Verdic
 
   // Even a name that it shares nothing with could be too costly to compare. Passing over that one
   // would allow what `check` refuses, and the two could then stop every run of `clashes`.
-  may_skip_names = Outline.of(bundle).compares_within(@outline, @policy.max_steps)
+  may_skip_names = @held.are_cheap_to_compare(bundle)
   if may_skip_names and @has_precedent(application, bundle) {
     size = variants.bundle_size(@policy, application.name)
     @add(application, bundle, Nat.zero())
     return :allowed(size)
   }
 
-  near = @near(application, bundle)
-  compared = if may_skip_names { near[..] } else { @held[..] }
+  near = @held.near(application, bundle)
+  compared = if may_skip_names { near[..] } else { @held.names[..] }
   verdict = clashes.judge(@policy, compared, application, show)
-  if verdict is :allowed(_) { @admit(application, bundle, near) }
+  if verdict is :allowed(_) { @count_and_add(application, bundle, near) }
   verdict
 }
 
 fn Ledger.rule_on(edit self, request: Request, show: ShowCount) -> Ruling {
   from request
   claim identical(@policy, old @policy) and @registered == old @registered
-  claim if succeeds { result.is_right(@policy, old @held, request, show) }
-  claim if succeeds { @held == result.applied_to(old @held) }
+  claim if succeeds { result.is_right(@policy, old @held.names, request, show) }
+  claim if succeeds { @held.names == result.applied_to(old @held.names) }
 
   match request {
     :mistaken(message) => :mistaken(message)
@@ -292,7 +242,8 @@ pub fn judge_in_order(
   var ledger = Ledger(policy, registered), rulings = List<Ruling>()
   for done, each in applications {
     invariant identical(ledger.policy, policy) and rulings.size == done
-    invariant ledger.held == register_after(registered, rulings) and ledger.registered == registered
+    invariant ledger.held.names == register_after(registered, rulings)
+      and ledger.registered == registered
 
     // A ruling stays right, since it depends only on those before it.
     invariant every at, ruling in rulings {
@@ -308,5 +259,9 @@ pub fn judge_in_order(
   }
 
   proof allowed_are_no_rivals(policy, registered, rulings)
-  Outcome { rulings, added: ledger.held[registered.size..], newly_reserved: ledger.newly_reserved }
+  Outcome {
+    rulings,
+    added: ledger.held.names[registered.size..],
+    newly_reserved: ledger.newly_reserved,
+  }
 }
