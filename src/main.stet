@@ -5,7 +5,8 @@ import system
 import ./clashes { ShowCount }
 import ./day
 import ./impact
-import ./policy { Mistake, Policy, Substitution }
+import ./input { Mistake }
+import ./policy { Policy, Substitution }
 import ./register { Application, Registration }
 import ./report
 import ./reserve
@@ -177,7 +178,7 @@ fn main() -> u8 {
   command = cli.read<Command>("variants") catch e { return cli.report(e) }
   answer = run(command) catch e {
     message = match e {
-      BadInput(input) => input.message
+      BadInput(bad) => bad.message
       TooCostly(cause) => cause.message()
     }
 

@@ -1,5 +1,6 @@
 // The policy officer's substitution table and length limits, and the file that holds them.
 import unicode
+import ./input { Mistake }
 import ./joining
 import ./spelling { Spelling }
 import ./work
@@ -78,18 +79,6 @@ pub fn Policy.with_added(self, added: [Substitution]) -> Policy {
   Policy { table: Table.of(@table.all() + added), limits: @limits, max_steps: @max_steps }
 }
 
-// A mistake in an input. `line` is none if it isn't in any one line of a file.
-pub data Mistake { line: Int? = none, message: Text }
-
-// Refuses a line that an editor would show as several, as in a file whose lines end with a bare CR.
-// All but the first would otherwise be lost in a comment or an owner's name.
-pub fn require_one_line(line: Str) {
-  content = unicode.trim(line)
-  if content.chars.any(char => char is '\u{b}'..='\r' | '\u{85}' | '\u{2028}' | '\u{2029}') {
-    fail Mistake { message: "lines have to end with LF or CR LF" }
-  }
-}
-
 fn parse_side(text: Str) -> Spelling {
   spelling.parse_part(unicode.trim(text)) catch problem {
     fail Mistake { message: problem.message() }
@@ -147,7 +136,7 @@ fn set_limit(edit limit: Int?, setting: Str, value: Str) {
 }
 
 fn Draft.read_line(edit self, line: Str) {
-  require_one_line(line)
+  input.require_one_line(line)
   content = line.cut('#').0
   match unicode.words(content)[..] {
     [] => {}

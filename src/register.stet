@@ -1,6 +1,6 @@
 // The registered names and their owners, and the file that lists them.
 import unicode
-import ./policy { Mistake }
+import ./input { Mistake }
 import ./spelling { Spelling }
 
 pub data Registration { name: Spelling, owner: Text }
@@ -42,7 +42,7 @@ pub fn Registration.parse(name: Str, owner: Str) -> Registration {
 
 // Returns the name and the owner as they were typed, or none for a blank line or a comment.
 fn split_line(line: Str) -> (Str, Str)? {
-  policy.require_one_line(line)
+  input.require_one_line(line)
   content = unicode.trim(line)
   if content.is_empty() or content.starts_with("#") { return none }
   unicode.split_prefix_where(content, letter => not letter.is_space())
