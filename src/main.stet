@@ -82,7 +82,7 @@ fn read_applications(file: cli.File) -> List<Application> {
 data Answer { output: Text, exit_code: u8 = 0 }
 
 fn list_sizes(policy: Policy, names: [Registration], options: SizeOptions) -> Answer {
-  var output = report.sizes(policy, names)
+  var output = report.size_table(names, reserve.sizes(policy, names))
   if options.total {
     output += report.total(names.size, reserve.total(policy, names))
   }
@@ -108,27 +108,32 @@ fn check(policy: Policy, names: [Registration], name: Str, owner: Str, show: Sho
   Answer { output: report.verdict(policy, application, verdict), exit_code }
 }
 
-// Returns the answer, and the names file that it leads to.
+// `names_file` is the register with the allowed applications added.
+data JudgedDay { answer: Answer, names_file: Text }
+
 fn judge_day(
   policy: Policy,
   names: cli.File,
   applications: cli.File,
   show: ShowCount,
-) -> (Answer, Text) {
+) -> JudgedDay {
   text = read_text(names)
   registered = parse_names(text, names)
   arrivals = read_applications(applications)
   outcome = day.judge_in_order(policy, registered, arrivals, show)
   exit_code: u8 = if outcome.rulings.all(ruling => ruling.is_allowed()) { 0 } else { 1 }
   answer = Answer { output: report.day_summary(policy, arrivals, outcome), exit_code }
-  (answer, register.with_added(text, outcome.added))
+  JudgedDay { answer, names_file: register.with_added(text, outcome.added) }
 }
 
 fn apply(policy: Policy, names: cli.File, applications: cli.File, options: DayOptions) -> Answer {
-  file = options.save else return judge_day(policy, names, applications, options.show).0
+  file = options.save else return judge_day(policy, names, applications, options.show).answer
 
   // The file may be the register itself, which therefore isn't read until it's this run's turn.
-  saving.in_turn(file.path(), () => judge_day(policy, names, applications, options.show)) catch e {
+  saving.in_turn(file.path(), () => {
+    JudgedDay { answer, names_file } = judge_day(policy, names, applications, options.show)
+    (answer, names_file)
+  }) catch e {
     message = match e {
       io.Error(cause) => "{cause.unquoted()}"
       WouldLoseLines(_) => "{file.text()}: nothing was saved, because lines in it would be lost"

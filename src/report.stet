@@ -7,7 +7,6 @@ import ./day { Outcome, Ruling }
 import ./impact { Impact }
 import ./policy { Policy }
 import ./register { Application, Registration }
-import ./variants
 
 fn with_commas(count: Nat) -> Text { count.decimal().with_commas() }
 
@@ -30,10 +29,12 @@ fn clash_line(clash: Clash) -> Text {
   "  {clash.first} and {clash.second} share {shared_spellings(clash)}\n"
 }
 
-pub fn sizes(policy: Policy, registrations: [Registration]) -> Text {
-  rows = parallel.map(registrations, registration => {
-    size = variants.bundle_size(policy, registration.name)
-    [Text.from_chars(registration.name), registration.owner, with_commas(size)].list()
+pub fn size_table(registrations: [Registration], sizes: [Nat]) -> Text {
+  require sizes.size == registrations.size
+
+  rows = parallel.filled_by(registrations.size, at => {
+    registration = registrations[at]
+    [Text.from_chars(registration.name), registration.owner, with_commas(sizes[at])].list()
   })
 
   heading: List<List<Text>> = [["Name", "Owner", "Spellings"]]

@@ -1,4 +1,4 @@
-// Counts the spellings that names reserve between them, each once.
+// Counts the spellings that the registered names reserve, one by one and between them.
 import big { Nat }
 import parallel
 import ./family { Families }
@@ -6,8 +6,19 @@ import ./gain { is_reserve_size, is_reserved, total_of_family }
 import ./listing { is_count }
 import ./policy { Policy }
 import ./register { Registration }
+import ./variants { is_bundle_size }
 
 part proofs/reserve
+
+// Returns the size of each name's bundle.
+pub fn sizes(policy: Policy, registrations: [Registration]) -> List<Nat> {
+  claim if succeeds { result.size == registrations.size }
+  claim if succeeds {
+    every at, size in result { is_bundle_size(policy, registrations[at].name, size) }
+  }
+
+  parallel.map(registrations, each => variants.bundle_size(policy, each.name))
+}
 
 fn by_family(policy: Policy, names: [Registration]) -> List<List<Registration>> {
   claim are_apart(policy, result)

@@ -49,14 +49,16 @@ table usual_form(letter: Char) -> Char {
   else       => letter
 }
 
+// True if the letter, or one of its parts, may have another usual form. Unicode joins an iota
+// subscript to its letter, as in "ᾳ", and all of those joined letters are from U+1F80 to U+1FFF.
+fn may_be_unusual(letter: Char) -> Bool {
+  usual_form(letter) != letter or letter is '\u{1f80}'..='\u{1fff}'
+}
+
 // Taking a letter apart puts its iota subscript after its accents, wherever that was typed.
 fn in_usual_forms(take letters: List<Char>) -> List<Char> {
-  if not letters.any(
-    letter => letter is '\u{345}' | '\u{1c80}'..='\u{1c88}' | '\u{1f80}'..='\u{1fff}'
-  ) {
-    return letters
-  }
-
+  // Most names have no such letter, and needn't be taken apart.
+  if not letters.any(letter => may_be_unusual(letter)) { return letters }
   parts = unicode.nfd(Text.from_chars(letters)).char_list()
   unicode.nfc(Text.from_chars(parts.map(part => usual_form(part)))).char_list()
 }
