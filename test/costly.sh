@@ -1,33 +1,16 @@
 #!/bin/sh
-# Gives the built program, $PROGRAM, names that are costly in each way that we know of. A run has to
-# stop and say so. Its time is limited by the processor's, so a busy machine doesn't fail the test.
-set -e
+# Gives the built program names that are costly in each way that we know of. A run has to stop in
+# time, and say so.
+. "$(dirname "$0")/helpers.sh"
 
-run() {
-  code=0
-  (ulimit -t "$seconds" && exec "$PROGRAM" "$@") > out 2> err || code=$?
-}
-
-# Takes the message, and then the command.
+# Takes the message, and then the arguments.
 expect_refusal() {
-  expected="variants: $1"
+  refusal="variants: $1"
   shift
-  run "$@"
-  if [ "$code" != 2 ] || [ -s out ] || [ "$(cat err)" != "$expected" ]; then
-    echo "$1 with $(head -3 policy | xargs): exit code $code, $(head -c 200 out err)"
-    exit 1
-  fi
+  run 2 "$@"
+  [ ! -s out ] && [ "$(cat err)" = "$refusal" ] ||
+    fail "expected just '$refusal', but got: $(head -c 200 out err)"
 }
-
-# Takes a part of the report, and then the command.
-expect_answer() {
-  part=$1
-  shift
-  run "$@"
-  grep -qF -- "$part" out || { echo "expected '$part', but got: $(head -c 200 out err)"; exit 1; }
-}
-
-repeat() { awk -v text="$1" -v count="$2" 'BEGIN { while (count--) printf "%s", text }'; }
 
 # Takes a seed, and draws a name of 63 letters from "o" and "u".
 draw() {
@@ -42,7 +25,7 @@ expect_costly_size() {
 }
 
 # Overlapping substitutions make many states. README.md's example has to stop in 10 seconds.
-seconds=10
+cpu_seconds=10
 printf 'max-length 63\no = oo = ou = u\nu = uu = w\n' > policy
 name=oouuuououuoooooouuuuuouoououuouuuuuouuooooouoooouououoouuooouou
 echo 'tokyo Ann' > names
@@ -50,10 +33,11 @@ expect_refusal "$name is too costly to count" check policy names "$name" Eve
 
 # This much of that name takes about a second.
 echo "$(echo "$name" | cut -c -38) Ann" > names
-expect_answer 198,777,392,831,477,144,939,992 sizes policy names
+run 0 sizes policy names
+expect_text out 198,777,392,831,477,144,939,992
 
 # Each command names the first costly name in the register.
-seconds=30
+cpu_seconds=30
 printf 'tokyo Ann\n%s Bob\n%s Cy\n' "$(draw 1)" "$(draw 2)" > names
 message="$(draw 1) is too costly to count"
 expect_refusal "$message" sizes policy names
@@ -89,20 +73,24 @@ expect_costly_size "$(repeat a 120000)"
 first=$(repeat z 12)s$(repeat r 12)
 second=$(repeat z 12)t$(repeat r 12)
 echo "$first Ann" > names
-expect_answer Ann sizes policy names
+run 0 sizes policy names
+expect_text out Ann
 expect_refusal "$second and $first are too costly to compare" check policy names "$second" Eve
 echo "$second Eve" > day
-expect_answer "line 1: Refused: $second and $first are too costly to compare" apply policy names day
+run 1 apply policy names day
+expect_text out "line 1: Refused: $second and $first are too costly to compare"
 echo "$second Bob" >> names
 expect_refusal "$first and $second are too costly to compare" clashes policy names
 
 # Their table can be printed, but isn't if its total can't be.
-expect_answer Bob sizes policy names
+run 0 sizes policy names
+expect_text out Bob
 expect_refusal "$second is too costly to count" sizes policy names --total
 
 # A shorter pair takes about a second.
 printf 'zzzzzzzzzsrrrrrrrrr Ann\nzzzzzzzzztrrrrrrrrr Bob\n' > names
-expect_answer 'share 337,742,132,478,515,625 spellings' clashes policy names
+run 1 clashes policy names
+expect_text out 'share 337,742,132,478,515,625 spellings'
 
 # A name that's cheap to count, but whose first 30 letters can leave any subset of its owner's 30
 # names in play. Once it's refused, it doesn't block the next application.
@@ -112,5 +100,6 @@ for at in $(seq 0 29); do
   echo "$half$half Ann"
 done > names
 printf '%s Ann\n%s Bob\n' "$(repeat x 60)" "$(repeat b 60)" > day
-expect_answer "line 1: Refused: $(repeat x 60) is too costly to count" apply policy names day
+run 1 apply policy names day
+expect_text out "line 1: Refused: $(repeat x 60) is too costly to count"
 grep -q '^line 2: Allowed' out
