@@ -57,9 +57,9 @@
 
 ### Costly names
 - Only the work that a run needs is held to the limit. Plain `sizes` compares no names, `clashes` and
-  `impact` compare just the pairs of one family that the index can't rule out, and `check` compares
-  the application with each name of another owner. So a registered name that's too costly stops
-  `check` for everyone but its owner, until it's removed or the table is changed.
+  `impact` compare just the pairs that src/rivals.stet can't rule out, and `check` compares the
+  application with each name of another owner. So a registered name that's too costly stops `check`
+  for everyone but its owner, until it's removed or the table is changed.
 - `sizes --total` and `apply` also count the spellings that a name adds to those that it may overlap.
   If that meets the limit, the name is "too costly to count", though plain `sizes` lists it. They may
   first try a shortcut, in which each step gets half of the limit. Giving that up refuses nothing:
@@ -67,8 +67,8 @@
 - `impact` is refused if a name or a pair is too costly under either table.
 - If several names or pairs are too costly, the message gives one, and the same one on every run.
 - `apply` refuses the same costly pairs as `check`, even those that share nothing. A registered name
-  that's too costly stops it only if it needs that name's bundle. It needs those that the index can't
-  rule out, and all of the other owners' if an application's automaton is so large that some
+  that's too costly stops it only if it needs that name's bundle. It needs those that src/index.stet
+  can't rule out, and all of the other owners' if an application's automaton is so large that some
   comparison might meet the limit.
 
 ### Saving
