@@ -9,7 +9,7 @@
 // The total goes family by family, in `total_of_family`:
 // - A name that's alone in its family gains its whole bundle.
 // - A large family whose names seldom overlap is counted directly.
-// - Any other is counted by pile.
+// - Any other is counted by pile, and starts over directly if the pile gives up.
 //
 // A day goes application by application, in `OwnerPiles.count_gain`:
 // - One whose very bundle was allowed to its owner earlier gains nothing, and doesn't come here.
@@ -37,7 +37,7 @@ const crowd_size = 16      // A pile pays off for a name that overlaps this many
 const large_family = 1000  // A smaller family isn't worth sampling.
 const sample_gap = 64      // A sample has one name in this many.
 
-// A direct count is slow if it takes more than this fraction of the limit on work. That's about two
+// A direct count is slow if it takes more than a thousandth of the limit on work. That's about two
 // milliseconds, at which a day of 50,000 applications would take over a minute.
 const slow_count_divisor = 1000
 
