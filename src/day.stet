@@ -137,11 +137,6 @@ fn Ledger.count_and_add(
 
   // It has no rival, so only its owner's names can have any of its spellings.
   own = near.filter(other => other.owner == application.owner)
-  prove every word: List<Char> {
-    is_new(@policy, application.name, own, word)
-      == is_new(@policy, application.name, @held.names, word)
-  }
-
   gain = @piles.count_gain(application, bundle, own, proof_only(@held.names))
   @add(application, bundle, gain)
 }

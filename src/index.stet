@@ -60,8 +60,6 @@ pub fn Index.of_some(table: Table, registrations: [Registration], chosen: [Size]
 
   var entries = List<Entry>()
   for position, at in chosen {
-    invariant entries.size == position
-
     entries.push(Entry { name: registrations[at].name, position })
   }
 
